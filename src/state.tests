@@ -1,0 +1,19 @@
+// These tests break each rule in `State.rules` on purpose. The routes never do, so nothing else
+// would notice if a rule were weakened or removed.
+
+// Returns whether the rules let `user_id` make this edit to the wedding "w".
+fn is_allowed(user_id: Str, make_edit: fn(edit State)) -> Bool {
+  var before = State {}
+  before.weddings.insert("w", Private("w", Wedding { name: "Kim and Lee" }))
+  var after = copy before, tx = saved_state.fake_tx(user_id, Moment.epoch())
+  make_edit(edit after)
+  saved_state.run_rules(before, after, edit tx)
+  tx.broken_rule is none
+}
+
+test "a wedding is never removed or replaced" {
+  other = Wedding { name: "Max and Noor" }
+  expect is_allowed("lead", state => state.weddings.put("x", Private("x", other)))
+  expect not is_allowed("lead", state => state.weddings.put("w", Private("w", other)))
+  expect not is_allowed("lead", state => state.weddings.remove("w"))
+}
