@@ -2,7 +2,7 @@
 import server/access_test { Customer }
 import server/request_search
 import server/scenarios { anonymous }
-import ./helpers { log_in, sign_up }
+import ./helpers { new_crew, sign_up }
 
 with scenarios
 
@@ -17,14 +17,51 @@ test "a wedding needs a name, and someone who is signed in" {
   })
 }
 
+test "the lead adds people to the crew, and removes them" {
+  with_server(() => {
+    (crew, bo) = (new_crew(), sign_up("bo"))
+    expect bo.get("{crew.path}/crew").status() == 404
+
+    id = crew.set_role("bo", "assistant").text_at("id")
+    expect bo.get("{crew.path}/crew").int_at("crew.size") == 4
+    expect bo.get("/weddings").text_at("weddings.0.role") == "assistant"
+    expect bo.post("{crew.path}/crew", `{"name":"bo","role":"photographer"}`).status() == 403
+
+    expect crew.set_role("nobody", "assistant").status() == 422
+    expect crew.set_role("bo", "lead").status() == 409
+    expect crew.set_role("ann", "assistant").status() == 409
+
+    expect crew.lead.delete("{crew.path}/crew/{id}").status() == 204
+    expect bo.get("/weddings").int_at("weddings.size") == 0
+  })
+}
+
+test "someone who has logged out can log in again" {
+  with_server(() => {
+    ann = sign_up("ann")
+    expect ann.post("/logout", "").status() == 204
+    expect ann.get("/weddings").status() == 401
+    login = anonymous().post("/login", `{"name":"ann","password":"ann password"}`)
+    expect anonymous().with_login(login).get("/weddings").status() == 200
+  })
+}
+
 fn set_up_customer(name: Str) -> Customer {
-  (lead, spare) = (sign_up(name), log_in(name))
-  Customer { people: [lead], leavers: [(spare, spare.new_request("POST", "/logout", ""))] }
+  (crew, spare) = (new_crew(name), sign_up("{name}_spare"))
+  spare_id = crew.set_role("{name}_spare", "photographer").text_at("id")
+  Customer {
+    people: [crew.lead, crew.photographer, crew.assistant],
+    leavers: [(spare, crew.lead.new_request("DELETE", "{crew.path}/crew/{spare_id}", ""))],
+  }
 }
 
 test "each route keeps weddings apart" {
   set_time_limit(5m)
-  access_test.run(with_server, set_up_customer)
+
+  // Photographers work for several leads, so a lead may name any account.
+  access_test.run(with_server, set_up_customer, [
+    :shared_input("POST /weddings/:wedding/crew", "name"),
+  ])
 }
 
 test "no sequence of requests breaks a rule" (seed: request_search.Seed) {

@@ -1,10 +1,12 @@
 // These tests break each rule in `State.rules` on purpose. The routes never do, so nothing else
 // would notice if a rule were weakened or removed.
 
-// Returns whether the rules let `user_id` make this edit to the wedding "w".
+// Returns whether the rules let `user_id` make this edit to the wedding "w", whose crew are named
+// after their roles.
 fn is_allowed(user_id: Str, make_edit: fn(edit State)) -> Bool {
   var before = State {}
   before.weddings.insert("w", Private("w", Wedding { name: "Kim and Lee" }))
+  for role in Role.all { before.crew.insert(("w", role.name), role) }
   var after = copy before, tx = saved_state.fake_tx(user_id, Moment.epoch())
   make_edit(edit after)
   saved_state.run_rules(before, after, edit tx)
@@ -16,4 +18,20 @@ test "a wedding is never removed or replaced" {
   expect is_allowed("lead", state => state.weddings.put("x", Private("x", other)))
   expect not is_allowed("lead", state => state.weddings.put("w", Private("w", other)))
   expect not is_allowed("lead", state => state.weddings.remove("w"))
+}
+
+test "a wedding's one lead picks its crew" {
+  expect is_allowed("lead", state => state.crew.put(("w", "bo"), :assistant))
+  expect not is_allowed("photographer", state => state.crew.put(("w", "bo"), :assistant))
+  expect not is_allowed("bo", state => state.crew.put(("w", "bo"), :assistant))
+  expect not is_allowed("lead", state => state.crew.put(("w", "bo"), :lead))
+  expect not is_allowed("lead", state => state.crew.remove(("w", "lead")))
+}
+
+test "a crew has at most 200 people" {
+  size = each(200, 201)
+  allowed =
+    is_allowed("lead", state => for i in 3..size { state.crew.put(("w", "{i}"), :assistant) })
+
+  expect allowed == (size == 200)
 }

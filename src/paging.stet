@@ -1,0 +1,3 @@
+// Sending a long list in pages.
+
+pub type PageSize = Int where 1 <= it <= 1_000
