@@ -6,12 +6,13 @@ import server/private_rows { Private, Reader }
 import server/saved_state { Tx }
 import ./state { Role, State }
 
-pub type Action = see_cards | manage
+pub type Action = see_cards | upload | manage
 
 table may(role: Role, action: Action) -> Bool {
-  :lead | _          => true
-  _     | :see_cards => true
-  _     | _          => false
+  :lead         | _          => true
+  :photographer | :upload    => true
+  _             | :see_cards => true
+  _             | _          => false
 }
 
 // Someone on a wedding's crew, who may do what they asked to.

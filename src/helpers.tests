@@ -1,6 +1,12 @@
 // What the tests of the running server share.
-import json
+import codec
+import json { Json }
+import sha256
+import time
 import server/scenarios { Reply, TestClient, anonymous, as_user }
+import ./main
+
+pub fn with_server(scene: fn()) { scenarios.run(main.main, scene) }
 
 pub fn sign_up(name: Str) -> TestClient {
   as_user(name).with_login(anonymous().post("/join", "name={name}&password={name}+password", :form))
@@ -29,4 +35,47 @@ pub fn new_crew(name: Str = "ann") -> Crew {
 
 pub fn Crew.set_role(self, name: Str, role: Str) -> Reply {
   @lead.post("{@path}/crew", json.object().put("name", name).put("role", role).finish())
+}
+
+// A file on a card. It was shot `second` seconds into the wedding.
+pub data Picture { name: Text, contents: Text, camera: Text = "R5-001", counter: Int, second: Int }
+
+pub fn picture(counter: Int, second: Int) -> Picture {
+  Picture {
+    name: "IMG_{counter.zero_pad(4)}.JPG",
+    contents: "frame {counter} at {second}",
+    counter,
+    second,
+  }
+}
+
+// The frames from `first` to `last`, which were shot three seconds apart.
+pub fn pictures(first: Int, last: Int, from_second: Int = 0) -> List<Picture> {
+  List.filled_by(last - first + 1, i => picture(first + i, from_second + 3 * i))
+}
+
+data SentShot { camera: Text, captured_at: Moment, counter: Int }
+data SentFile { name: Text, length: Int, sha256: Text, shot: SentShot }
+data SentCard is Json { label: Text, files: List<SentFile> }
+
+pub fn listing(label: Str, files: [Picture]) -> Text {
+  start = time.parse("2027-02-27T14:00:00Z") else panic("that's a time")
+  sent = files.map(file => SentFile {
+    name: file.name,
+    length: file.contents.size,
+    sha256: codec.hex(sha256.sha256(file.contents)),
+    shot: SentShot {
+      camera: file.camera,
+      captured_at: start + file.second * 1s,
+      counter: file.counter,
+    },
+  })
+
+  json.encode(SentCard { label, files: sent })
+}
+
+// Returns the card's path.
+pub fn Crew.list_card(self, label: Str, files: [Picture]) -> Text {
+  id = @photographer.post("{@path}/cards", listing(label, files)).text_at("id")
+  "{@path}/cards/{id}"
 }

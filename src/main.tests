@@ -2,11 +2,9 @@
 import server/access_test { Customer }
 import server/request_search
 import server/scenarios { anonymous }
-import ./helpers { new_crew, sign_up }
+import ./helpers { new_crew, pictures, sign_up, with_server }
 
 with scenarios
-
-fn with_server(scene: fn()) { scenarios.run(main, scene) }
 
 test "a wedding needs a name, and someone who is signed in" {
   with_server(() => {
@@ -49,6 +47,7 @@ test "someone who has logged out can log in again" {
 fn set_up_customer(name: Str) -> Customer {
   (crew, spare) = (new_crew(name), sign_up("{name}_spare"))
   spare_id = crew.set_role("{name}_spare", "photographer").text_at("id")
+  _ = crew.list_card("{name} 1", pictures(1, 2))
   Customer {
     people: [crew.lead, crew.photographer, crew.assistant],
     leavers: [(spare, crew.lead.new_request("DELETE", "{crew.path}/crew/{spare_id}", ""))],

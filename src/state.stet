@@ -3,6 +3,7 @@
 import server/private_rows { Private }
 import server/saved_state { Tx }
 import server/store
+import ./counters { Counter }
 
 pub type Name = Text where not it.is_blank() and it.size <= 200, "must be 1 to 200 bytes of text"
 
@@ -15,12 +16,34 @@ pub CrewIndexes is store.Indexes<(Text, Text), Role> {
   fn add_keys(edit self, key: (Text, Text), _role: Role) { @member.add(key.1) }
 }
 
+pub const max_files_per_wedding = 200_000
+pub const max_file_bytes = 256 << 30
+
+pub type FileName = Text where 1 <= it.size <= 255
+pub type Length = Int where 0 <= it <= max_file_bytes
+pub type Checksum = Text where is_checksum(it)
+
+// Whether the text is a SHA-256 hash, in lower-case hexadecimal.
+pub fn is_checksum(text: Str) -> Bool {
+  text.size == 64 and text.bytes.all(digit => digit is '0'..='9' | 'a'..='f')
+}
+
+pub data Shot { camera: Text, captured_at: Moment, counter: Counter }
+
+// A file that isn't a picture, such as a camera's catalog, has no shot.
+pub data ListedFile { name: FileName, length: Length, sha256: Checksum, shot: Shot? }
+
+pub data Card { label: Name, listed_by: Text, listed_at: Moment, files: List<ListedFile> }
+
 // Every key begins with a wedding's id, which is also the owner of every `Private` row.
 pub type State {
   pub weddings: store.Table<Text, Private<Wedding>> = store.Table(),
 
   // By member id.
   pub crew: store.Table<(Text, Text), Role, store.InMemory, CrewIndexes> = store.Table(),
+
+  // By card id.
+  pub cards: store.Table<(Text, Text), Private<Card>> = store.Table(),
 }
 
 pub State is store.Tables
@@ -37,7 +60,7 @@ pub State is saved_state.Stored {
   keeps_members = true
 
   fn rules(before: State, after: State, edit tx: Tx) {
-    State { weddings, crew } = after  // A new table won't compile until it's listed here.
+    State { weddings, crew, cards } = after  // A new table won't compile until it's listed here.
 
     weddings_stay = weddings.all_old_rows(before.weddings, _ => false)
     kept_weddings_stay = tx.keeps_rule("a wedding is never removed or replaced", weddings_stay)
@@ -57,5 +80,16 @@ pub State is saved_state.Stored {
       crew.all_changes(before.crew, ((wedding, _), _, _) => crew.count_under(wedding) <= 200),
       message: "A crew can have at most 200 people.",
     )
+
+    listings_stay = cards.all_old_rows(before.cards, _ => false)
+    kept_listings_stay = tx.keeps_rule("a listing is never removed or edited", listings_stay)
+    proved require kept_listings_stay
+
+    photographers_list = cards.all_changes(before.cards, ((wedding, _), _, _) => {
+      before.role(wedding, tx.user_id) is some(:lead | :photographer)
+    })
+
+    kept_photographers_list = tx.keeps_rule("only photographers list cards", photographers_list)
+    proved require kept_photographers_list
   }
 }

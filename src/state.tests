@@ -7,10 +7,15 @@ fn is_allowed(user_id: Str, make_edit: fn(edit State)) -> Bool {
   var before = State {}
   before.weddings.insert("w", Private("w", Wedding { name: "Kim and Lee" }))
   for role in Role.all { before.crew.insert(("w", role.name), role) }
+  before.cards.insert(("w", "c"), card("A1"))
   var after = copy before, tx = saved_state.fake_tx(user_id, Moment.epoch())
   make_edit(edit after)
   saved_state.run_rules(before, after, edit tx)
   tx.broken_rule is none
+}
+
+fn card(label: Name) -> Private<Card> {
+  Private("w", Card { label, listed_by: "lead", listed_at: Moment.epoch(), files: [] })
 }
 
 test "a wedding is never removed or replaced" {
@@ -34,4 +39,15 @@ test "a crew has at most 200 people" {
     is_allowed("lead", state => for i in 3..size { state.crew.put(("w", "{i}"), :assistant) })
 
   expect allowed == (size == 200)
+}
+
+test "a listing is never removed or edited" {
+  expect not is_allowed("lead", state => state.cards.put(("w", "c"), card("B1")))
+  expect not is_allowed("lead", state => state.cards.remove(("w", "c")))
+}
+
+test "only photographers list cards" {
+  user = each("lead", "photographer", "assistant", "stranger")
+  allowed = is_allowed(user, state => state.cards.put(("w", "d"), card("B1")))
+  expect allowed == (user is "lead" | "photographer")
 }

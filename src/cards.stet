@@ -1,0 +1,134 @@
+// The routes for cards and their listings.
+import error
+import json { Json }
+import unicode
+import server/http { Created, Reply, Request, Response, SignedIn }
+import server/private_rows { Private }
+import server/verbs { Verbs }
+import ./access { Viewer }
+import ./counters { Counter }
+import ./paging
+import ./state {
+  Card, database, FileName, Length, ListedFile, max_files_per_wedding, Name, Shot, State,
+}
+
+const max_cards_per_wedding = 1_000
+
+pub fn add_routes(edit router: http.Router<Text>) {
+  router.with(http.Options { max_body: 32 << 20, cpu: 5s }, group => {
+    group.write("POST /weddings/:wedding/cards", create)
+  })
+
+  router.read("GET /weddings/:wedding/cards", list)
+  router.read("GET /weddings/:wedding/cards/:card/files", list_files)
+}
+
+type Hex = Text where state.is_checksum(it.lower_ascii()), "must be 64 hexadecimal digits"
+
+data NewShot { camera: Name, captured_at: Moment, counter: Counter }
+data NewFile { name: FileName, length: Length, sha256: Hex, shot: NewShot? }
+
+// A card that a reader failed to open looks empty, and mustn't be called safe to erase.
+type NewFiles = List<NewFile> where 1 <= it.size <= 50_000, "must list 1 to 50,000 files"
+
+data NewCard is Json { label: Name, files: NewFiles }
+
+fn NewFile.to_listed(self) -> ListedFile {
+  // Two spellings of one camera would split its sequence, and tools differ in padding and case.
+  shot = @shot.map(new => Shot {
+    camera: new.camera.trim().upper_ascii(),
+    captured_at: new.captured_at,
+    counter: new.counter,
+  })
+
+  ListedFile { name: @name, length: @length, sha256: @sha256.lower_ascii(), shot }
+}
+
+fn create(caller: SignedIn<Text>, request: Request, wedding: Str, new: NewCard) -> Response {
+  files = new.files.map(file => file.to_listed())
+  database.write(request, caller, (state, tx) => {
+    viewer = access.writer_for(state, tx, wedding, :upload)
+    card = Card { label: new.label, listed_by: tx.user_id, listed_at: tx.now, files }
+    check_room_for(state, viewer, card)
+
+    id = tx.new_id()
+    response = Created(view(id, card)).respond()
+    state.cards.insert(viewer.key(id), Private(wedding, card))
+    response
+  })
+}
+
+fn check_room_for(state: State, viewer: Viewer, card: Card) {
+  var file_count = card.files.size
+  for row in state.cards.all().under(viewer.wedding()) {
+    stored = row.value()
+    other = viewer.open(stored)
+    file_count += other.files.size
+
+    // An assistant goes by the label, and could erase the wrong one of two cards that share it.
+    if unicode.name_key(other.label) == unicode.name_key(card.label) {
+      fail error.conflict("another card has that label", code: "label_taken")
+    }
+  }
+
+  if state.cards.count_under(viewer.wedding()) >= max_cards_per_wedding {
+    fail error.conflict("a wedding can have {max_cards_per_wedding} cards", code: "over_quota")
+  }
+
+  if file_count > max_files_per_wedding {
+    fail error.conflict("a wedding can list {max_files_per_wedding} files", code: "over_quota")
+  }
+}
+
+data CardView is Json { id: Text, label: Text, listed_by: Text, listed_at: Moment, files: Int }
+data Cards is Json { cards: List<CardView> }
+
+fn view(id: Str, card: Card) -> CardView {
+  CardView {
+    id,
+    label: card.label,
+    listed_by: card.listed_by,
+    listed_at: card.listed_at,
+    files: card.files.size,
+  }
+}
+
+fn list(caller: SignedIn<Text>, request: Request, wedding: Str) -> Cards {
+  database.read(request, state => {
+    viewer = access.viewer_for(state, caller, wedding, :see_cards)
+    var cards = List<CardView>()
+    for row in state.cards.all().under(wedding) {
+      stored = row.value()
+      cards.push(view(row.key().1, viewer.open(stored)))
+    }
+
+    Cards { cards }
+  })
+}
+
+data WantedFiles is http.Query { from: Size = 0, limit: paging.PageSize = 100 }
+
+// `number` is the file's place in its card's listing, from 0.
+data FileView { number: Int, name: Text, length: Int, sha256: Text }
+data FilePage { files: List<FileView>, next: Int? }
+FilePage is Json { writes_null = true }
+
+fn list_files(
+  caller: SignedIn<Text>,
+  request: Request,
+  wedding: Str,
+  card: Str,
+  wanted: WantedFiles,
+) -> FilePage {
+  database.read(request, state => {
+    viewer = access.viewer_for(state, caller, wedding, :see_cards)
+    stored = error.found(state.cards.get(viewer.key(card)))
+    files = viewer.open(stored).files
+    page = paging.page(files.size, wanted.from, wanted.limit, number => {
+      file = files[number]
+      FileView { number, name: file.name, length: file.length, sha256: file.sha256 }
+    })
+
+    FilePage { files: page.items, next: page.next }
+  })
+}
