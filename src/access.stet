@@ -6,13 +6,13 @@ import server/private_rows { Private, Reader }
 import server/saved_state { Tx }
 import ./state { Role, State }
 
-pub type Action = see_cards | upload | manage
+pub type Action = see_cards | see_pictures | upload | manage
 
 table may(role: Role, action: Action) -> Bool {
-  :lead         | _          => true
-  :photographer | :upload    => true
-  _             | :see_cards => true
-  _             | _          => false
+  :lead         | _                        => true
+  :photographer | :see_pictures or :upload => true
+  _             | :see_cards               => true
+  _             | _                        => false
 }
 
 // Someone on a wedding's crew, who may do what they asked to.

@@ -79,3 +79,14 @@ pub fn Crew.list_card(self, label: Str, files: [Picture]) -> Text {
   id = @photographer.post("{@path}/cards", listing(label, files)).text_at("id")
   "{@path}/cards/{id}"
 }
+
+pub fn Crew.upload(self, card: Str, number: Int, contents: Str) -> Reply {
+  @photographer.call_with_bytes("PUT", "{card}/files/{number}", contents)
+}
+
+// Lists a card and uploads all of its files, and returns its path.
+pub fn Crew.store_card(self, label: Str, files: [Picture]) -> Text {
+  card = @list_card(label, files)
+  for number, file in files { expect @upload(card, number, file.contents).status() == 204 }
+  card
+}

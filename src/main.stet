@@ -13,7 +13,8 @@ import server/saved_state
 import ./access
 import ./accounts
 import ./cards
-import ./state { database }
+import ./state { database, store_options }
+import ./uploads
 import ./weddings
 
 // A wedding's rows can only be read for someone on its crew. That takes this claim and the two in
@@ -24,6 +25,7 @@ fn add_routes(edit router: http.Router<Text>) {
   accounts.add_routes(edit router)
   weddings.add_routes(edit router)
   cards.add_routes(edit router)
+  uploads.add_routes(edit router)
   router.health("/healthz", () => true)
 }
 
@@ -41,7 +43,7 @@ fn main() {
 
   // Check the settings first, since opening the data may upgrade it, and that can't be undone.
   http_config.validate(host)
-  with saved_state.Store = database.open() {
+  with saved_state.Store = database.open(store_options) {
     cores.each(config.core_count(port), _ => {
       http.serve(
         host,

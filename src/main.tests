@@ -2,7 +2,7 @@
 import server/access_test { Customer }
 import server/request_search
 import server/scenarios { anonymous }
-import ./helpers { new_crew, pictures, sign_up, with_server }
+import ./helpers { new_crew, Picture, sign_up, with_server }
 
 with scenarios
 
@@ -47,7 +47,15 @@ test "someone who has logged out can log in again" {
 fn set_up_customer(name: Str) -> Customer {
   (crew, spare) = (new_crew(name), sign_up("{name}_spare"))
   spare_id = crew.set_role("{name}_spare", "photographer").text_at("id")
-  _ = crew.list_card("{name} 1", pictures(1, 2))
+  file = Picture {
+    name: "{name}.JPG",
+    contents: "{name}'s vows",
+    camera: name,
+    counter: 1,
+    second: 0,
+  }
+
+  _ = crew.store_card("{name} 1", [file])
   Customer {
     people: [crew.lead, crew.photographer, crew.assistant],
     leavers: [(spare, crew.lead.new_request("DELETE", "{crew.path}/crew/{spare_id}", ""))],

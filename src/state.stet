@@ -1,5 +1,6 @@
 // The stored data, and the rules that every change to it has to follow. Each change is synced to
 // disk before its response is sent.
+import server/attachments { File }
 import server/private_rows { Private }
 import server/saved_state { Tx }
 import server/store
@@ -44,6 +45,9 @@ pub type State {
 
   // By card id.
   pub cards: store.Table<(Text, Text), Private<Card>> = store.Table(),
+
+  // By checksum.
+  pub files: store.Table<(Text, Text), Private<File>> = store.Table(),
 }
 
 pub State is store.Tables
@@ -56,11 +60,23 @@ pub fn State.role(self, wedding: Str, member: Str) -> Role? {
 
 pub const database = saved_state.Database<State>.new()
 
+// Each wedding has its own quota.
+pub const store_options: saved_state.Options = saved_state.Options {
+  files: attachments.Options {
+    max_bytes_per_owner: 16 << 40,
+
+    // The spare room is for a file that's sent again, which counts until it has arrived.
+    max_files_per_owner: max_files_per_wedding + 1_000,
+  },
+}
+
 pub State is saved_state.Stored {
   keeps_members = true
+  keeps_files = true
 
   fn rules(before: State, after: State, edit tx: Tx) {
-    State { weddings, crew, cards } = after  // A new table won't compile until it's listed here.
+    // A new table won't compile until it's listed here.
+    State { weddings, crew, cards, files } = after
 
     weddings_stay = weddings.all_old_rows(before.weddings, _ => false)
     kept_weddings_stay = tx.keeps_rule("a wedding is never removed or replaced", weddings_stay)
@@ -91,5 +107,16 @@ pub State is saved_state.Stored {
 
     kept_photographers_list = tx.keeps_rule("only photographers list cards", photographers_list)
     proved require kept_photographers_list
+
+    files_stay = files.all_old_rows(before.files, _ => false)
+    kept_files_stay = tx.keeps_rule("a stored file is never removed or replaced", files_stay)
+    proved require kept_files_stay
+
+    photographers_upload = files.all_changes(before.files, ((wedding, _), _, _) => {
+      before.role(wedding, tx.user_id) is some(:lead | :photographer)
+    })
+
+    kept_photographers_upload = tx.keeps_rule("only photographers upload", photographers_upload)
+    proved require kept_photographers_upload
   }
 }

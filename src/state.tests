@@ -8,6 +8,7 @@ fn is_allowed(user_id: Str, make_edit: fn(edit State)) -> Bool {
   before.weddings.insert("w", Private("w", Wedding { name: "Kim and Lee" }))
   for role in Role.all { before.crew.insert(("w", role.name), role) }
   before.cards.insert(("w", "c"), card("A1"))
+  before.files.insert(("w", "f"), file("vows"))
   var after = copy before, tx = saved_state.fake_tx(user_id, Moment.epoch())
   make_edit(edit after)
   saved_state.run_rules(before, after, edit tx)
@@ -17,6 +18,8 @@ fn is_allowed(user_id: Str, make_edit: fn(edit State)) -> Bool {
 fn card(label: Name) -> Private<Card> {
   Private("w", Card { label, listed_by: "lead", listed_at: Moment.epoch(), files: [] })
 }
+
+fn file(contents: Str) -> Private<File> { Private("w", attachments.fake_file(contents)) }
 
 test "a wedding is never removed or replaced" {
   other = Wedding { name: "Max and Noor" }
@@ -49,5 +52,16 @@ test "a listing is never removed or edited" {
 test "only photographers list cards" {
   user = each("lead", "photographer", "assistant", "stranger")
   allowed = is_allowed(user, state => state.cards.put(("w", "d"), card("B1")))
+  expect allowed == (user is "lead" | "photographer")
+}
+
+test "a stored file is never removed or replaced" {
+  expect not is_allowed("lead", state => state.files.put(("w", "f"), file("cake")))
+  expect not is_allowed("lead", state => state.files.remove(("w", "f")))
+}
+
+test "only photographers upload" {
+  user = each("lead", "photographer", "assistant", "stranger")
+  allowed = is_allowed(user, state => state.files.put(("w", "g"), file("cake")))
   expect allowed == (user is "lead" | "photographer")
 }

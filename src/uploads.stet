@@ -1,0 +1,99 @@
+// The routes that store a listed file, and send it back.
+//
+// A wedding's files are kept by checksum and not by name. So two pictures with one name are two
+// rows, and a mirrored card's copy of a file is already stored once the original is.
+import error
+import server/attachments { File }
+import server/http { Request, SignedIn }
+import server/private_rows { Private }
+import server/rules
+import server/verbs { Verbs }
+import ./access { Viewer }
+import ./state { database, ListedFile, max_file_bytes, State }
+
+pub fn add_routes(edit router: http.Router<Text>) {
+  router.with(http.Options { max_body: max_file_bytes, stream_body: true }, group => {
+    group.write_stream("PUT /weddings/:wedding/cards/:card/files/:number", upload)
+  })
+
+  router.stream("GET /weddings/:wedding/cards/:card/files/:number", download)
+}
+
+// Returns the stored file that has the listed length and checksum, if there is one.
+pub fn stored_copy(state: State, viewer: Viewer, listed: ListedFile) -> File? {
+  row = try state.files.get(viewer.key(listed.sha256))
+  file = viewer.open(row)
+  if matches(file, listed) { file } else { none }
+}
+
+fn matches(file: File, listed: ListedFile) -> Bool {
+  file.blob.size == listed.length and file.sha256 == listed.sha256
+}
+
+fn listed_file(state: State, viewer: Viewer, card: Str, number: Int) -> ListedFile {
+  row = error.found(state.cards.get(viewer.key(card)))
+  error.found(viewer.open(row).files.get(number))
+}
+
+fn upload(
+  caller: SignedIn<Text>,
+  edit out: http.Stream,
+  request: Request,
+  wedding: Str,
+  card: Str,
+  number: Int,
+) {
+  // A listing never changes, so this is still true when the body has arrived.
+  listed = database.read(request, state => {
+    listed_file(state, access.viewer_for(state, caller, wedding, :upload), card, number)
+  })
+
+  attachments.receive(
+    request,
+    rules.caller(caller),
+    database.upload_folder(),
+    listed.length,
+    edit out,
+    database,
+    (state, tx) => access.writer_for(state, tx, wedding, :upload).wedding(),
+    (state, tx, file) => {
+      viewer = access.writer_for(state, tx, wedding, :upload)
+      if not matches(file, listed) {
+        fail error.new(
+          422,
+          "the file doesn't have the listed length and checksum",
+          code: "mismatch",
+        )
+      }
+
+      key = viewer.key(file.sha256)
+      if not state.files.has(key) { state.files.insert(key, Private(wedding, file)) }
+      http.empty(204)
+    },
+  )
+}
+
+fn download(
+  caller: SignedIn<Text>,
+  edit out: http.Stream,
+  request: Request,
+  wedding: Str,
+  card: Str,
+  number: Int,
+) {
+  (name, file) = database.read(request, state => {
+    viewer = access.viewer_for(state, caller, wedding, :see_pictures)
+    listed = listed_file(state, viewer, card, number)
+    (copy listed.name, error.found(stored_copy(state, viewer, listed)))
+  })
+
+  (folder, base_name) = name.cut_last('/')
+  attachments.send(
+    request,
+    database.upload_folder(),
+    file,
+    "application/octet-stream",
+    base_name else folder,
+    edit out,
+  )
+}
