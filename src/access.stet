@@ -61,3 +61,6 @@ pub fn Viewer.key(self, id: Str) -> (Text, Text) { (@wedding(), id) }
 pub fn Viewer.open<T>(self, row: Private<T>) -> read T {
   row.read(@reader) else panic("a row belongs to the wedding in its key")
 }
+
+// A claim's version of `open`.
+pub spec fn Viewer.sees<T: Copy>(self, row: Private<T>) -> T? { row.read(@reader) }

@@ -7,10 +7,12 @@ import server/private_rows { Private }
 import server/verbs { Verbs }
 import ./access { Viewer }
 import ./counters { Counter }
+import ./erasing { CardReport }
 import ./paging
 import ./state {
   Card, database, FileName, Length, ListedFile, max_files_per_wedding, Name, Shot, State,
 }
+import ./uploads
 
 const max_cards_per_wedding = 1_000
 
@@ -20,6 +22,7 @@ pub fn add_routes(edit router: http.Router<Text>) {
   })
 
   router.read("GET /weddings/:wedding/cards", list)
+  router.read("GET /weddings/:wedding/cards/:card", show)
   router.read("GET /weddings/:wedding/cards/:card/files", list_files)
 }
 
@@ -52,7 +55,7 @@ fn create(caller: SignedIn<Text>, request: Request, wedding: Str, new: NewCard) 
     check_room_for(state, viewer, card)
 
     id = tx.new_id()
-    response = Created(view(id, card)).respond()
+    response = Created(erasing.report(state, viewer, id, card)).respond()
     state.cards.insert(viewer.key(id), Private(wedding, card))
     response
   })
@@ -80,36 +83,37 @@ fn check_room_for(state: State, viewer: Viewer, card: Card) {
   }
 }
 
-data CardView is Json { id: Text, label: Text, listed_by: Text, listed_at: Moment, files: Int }
-data Cards is Json { cards: List<CardView> }
-
-fn view(id: Str, card: Card) -> CardView {
-  CardView {
-    id,
-    label: card.label,
-    listed_by: card.listed_by,
-    listed_at: card.listed_at,
-    files: card.files.size,
-  }
-}
+data Cards is Json { cards: List<CardReport> }
 
 fn list(caller: SignedIn<Text>, request: Request, wedding: Str) -> Cards {
   database.read(request, state => {
     viewer = access.viewer_for(state, caller, wedding, :see_cards)
-    var cards = List<CardView>()
+    var cards = List<CardReport>()
     for row in state.cards.all().under(wedding) {
       stored = row.value()
-      cards.push(view(row.key().1, viewer.open(stored)))
+      cards.push(erasing.report(state, viewer, row.key().1, viewer.open(stored)))
     }
 
     Cards { cards }
   })
 }
 
-data WantedFiles is http.Query { from: Size = 0, limit: paging.PageSize = 100 }
+fn show(caller: SignedIn<Text>, request: Request, wedding: Str, card: Str) -> CardReport {
+  database.read(request, state => {
+    viewer = access.viewer_for(state, caller, wedding, :see_cards)
+    row = error.found(state.cards.get(viewer.key(card)))
+    erasing.report(state, viewer, card, viewer.open(row))
+  })
+}
+
+data WantedFiles is http.Query {
+  stored: Bool? = none,
+  from: Size = 0,
+  limit: paging.PageSize = 100,
+}
 
 // `number` is the file's place in its card's listing, from 0.
-data FileView { number: Int, name: Text, length: Int, sha256: Text }
+data FileView { number: Int, name: Text, length: Int, sha256: Text, stored: Bool }
 data FilePage { files: List<FileView>, next: Int? }
 FilePage is Json { writes_null = true }
 
@@ -122,11 +126,13 @@ fn list_files(
 ) -> FilePage {
   database.read(request, state => {
     viewer = access.viewer_for(state, caller, wedding, :see_cards)
-    stored = error.found(state.cards.get(viewer.key(card)))
-    files = viewer.open(stored).files
+    row = error.found(state.cards.get(viewer.key(card)))
+    files = viewer.open(row).files
     page = paging.page(files.size, wanted.from, wanted.limit, number => {
       file = files[number]
-      FileView { number, name: file.name, length: file.length, sha256: file.sha256 }
+      stored = uploads.stored_copy(state, viewer, file) is not none
+      if wanted.stored is some(is_wanted) and is_wanted != stored { return none }
+      FileView { number, name: file.name, length: file.length, sha256: file.sha256, stored }
     })
 
     FilePage { files: page.items, next: page.next }

@@ -90,3 +90,7 @@ pub fn Crew.store_card(self, label: Str, files: [Picture]) -> Text {
   for number, file in files { expect @upload(card, number, file.contents).status() == 204 }
   card
 }
+
+pub fn Crew.is_safe(self, card: Str) -> Bool {
+  @assistant.get(card).json_at("safe_to_erase") == "true"
+}
