@@ -1,6 +1,7 @@
 // The routes for cards and their listings.
 import error
 import json { Json }
+import time
 import unicode
 import server/http { Created, Reply, Request, Response, SignedIn }
 import server/private_rows { Private }
@@ -28,7 +29,11 @@ pub fn add_routes(edit router: http.Router<Text>) {
 
 type Hex = Text where state.is_checksum(it.lower_ascii()), "must be 64 hexadecimal digits"
 
-data NewShot { camera: Name, captured_at: Moment, counter: Counter }
+// An offset can take a time outside the years that a reply can show.
+type CaptureTime = Moment
+  where time.min_millis <= it.ms() <= time.max_millis, "must be in the years 0 to 9999"
+
+data NewShot { camera: Name, captured_at: CaptureTime, counter: Counter }
 data NewFile { name: FileName, length: Length, sha256: Hex, shot: NewShot? }
 
 // A card that a reader failed to open looks empty, and mustn't be called safe to erase.
@@ -37,9 +42,8 @@ type NewFiles = List<NewFile> where 1 <= it.size <= 50_000, "must list 1 to 50,0
 data NewCard is Json { label: Name, files: NewFiles }
 
 fn NewFile.to_listed(self) -> ListedFile {
-  // Two spellings of one camera would split its sequence, and tools differ in padding and case.
   shot = @shot.map(new => Shot {
-    camera: new.camera.trim().upper_ascii(),
+    camera: state.camera_name(new.camera),
     captured_at: new.captured_at,
     counter: new.counter,
   })

@@ -12,6 +12,7 @@ import server/private_rows
 import server/saved_state
 import ./access
 import ./accounts
+import ./cameras
 import ./cards
 import ./state { database, store_options }
 import ./uploads
@@ -26,6 +27,7 @@ fn add_routes(edit router: http.Router<Text>) {
   weddings.add_routes(edit router)
   cards.add_routes(edit router)
   uploads.add_routes(edit router)
+  cameras.add_routes(edit router)
   router.health("/healthz", () => true)
 }
 

@@ -4,7 +4,7 @@ import server/attachments { File }
 import server/private_rows { Private }
 import server/saved_state { Tx }
 import server/store
-import ./counters { Counter }
+import ./counters { Counter, LastCounter }
 
 pub type Name = Text where not it.is_blank() and it.size <= 200, "must be 1 to 200 bytes of text"
 
@@ -29,6 +29,9 @@ pub fn is_checksum(text: Str) -> Bool {
   text.size == 64 and text.bytes.all(digit => digit is '0'..='9' | 'a'..='f')
 }
 
+// Two spellings of one camera would split its sequence, and tools differ in padding and case.
+pub fn camera_name(as_sent: Str) -> Text { as_sent.trim().upper_ascii() }
+
 pub data Shot { camera: Text, captured_at: Moment, counter: Counter }
 
 // A file that isn't a picture, such as a camera's catalog, has no shot.
@@ -48,6 +51,9 @@ pub type State {
 
   // By checksum.
   pub files: store.Table<(Text, Text), Private<File>> = store.Table(),
+
+  // By camera name, for the cameras whose lead has said where they roll over.
+  pub last_counters: store.Table<(Text, Text), Private<LastCounter>> = store.Table(),
 }
 
 pub State is store.Tables
@@ -76,7 +82,7 @@ pub State is saved_state.Stored {
 
   fn rules(before: State, after: State, edit tx: Tx) {
     // A new table won't compile until it's listed here.
-    State { weddings, crew, cards, files } = after
+    State { weddings, crew, cards, files, last_counters } = after
 
     weddings_stay = weddings.all_old_rows(before.weddings, _ => false)
     kept_weddings_stay = tx.keeps_rule("a wedding is never removed or replaced", weddings_stay)
@@ -118,5 +124,12 @@ pub State is saved_state.Stored {
 
     kept_photographers_upload = tx.keeps_rule("only photographers upload", photographers_upload)
     proved require kept_photographers_upload
+
+    lead_sets_cameras = last_counters.all_changes(before.last_counters, ((wedding, _), _, _) => {
+      before.role(wedding, tx.user_id) == :lead
+    })
+
+    kept_lead_sets_cameras = tx.keeps_rule("only the lead sets up a camera", lead_sets_cameras)
+    proved require kept_lead_sets_cameras
   }
 }

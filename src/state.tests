@@ -65,3 +65,9 @@ test "only photographers upload" {
   allowed = is_allowed(user, state => state.files.put(("w", "g"), file("cake")))
   expect allowed == (user is "lead" | "photographer")
 }
+
+test "only the lead sets up a camera" {
+  user = each("lead", "photographer", "assistant", "stranger")
+  allowed = is_allowed(user, state => state.last_counters.put(("w", "R5"), Private("w", 999)))
+  expect allowed == (user == "lead")
+}

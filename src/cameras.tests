@@ -1,0 +1,65 @@
+import server/scenarios
+import ./helpers { new_crew, Picture, pictures, with_server }
+
+with scenarios
+
+test "a camera's sequence runs through a rollover, a mirrored card and a reset" {
+  with_server(() => {
+    crew = new_crew()
+    through_rollover = pictures(9_998, 9_999) + pictures(1, 2, 10)
+    _ = crew.list_card("after reset", pictures(1, 3, 100))
+    _ = crew.list_card("mirror", through_rollover.map(file => Picture {
+      ..file,
+      camera: "r5-001 ",
+    }))
+
+    _ = crew.list_card("first", through_rollover)
+    _ = crew.list_card("other", pictures(50, 52).map(file => Picture { ..file, camera: "Z9/7" }))
+
+    cameras = crew.photographer.get("{crew.path}/cameras")
+    expect cameras.int_at("cameras.size") == 2 and cameras.text_at("cameras.0.camera") == "R5-001"
+    counts = ["frames", "mirrored_frames", "missing_frames", "rollovers", "resets"]
+    expect counts.map(name => cameras.int_at("cameras.0.{name}")) == [7, 4, 0, 1, 1]
+
+    frames = crew.lead.get("{crew.path}/cameras/r5-001/frames")
+    expect List.filled_by(7, i => frames.int_at("frames.{i}.counter"))
+      == [9_998, 9_999, 1, 2, 1, 2, 3]
+    expect frames.text_at("frames.2.step.turn") == "rollover"
+    expect frames.text_at("frames.4.step.turn") == "reset"
+
+    expect crew.lead.get("{crew.path}/cameras/Z9%2F7/frames").int_at("frames.size") == 3
+    expect crew.lead.get("{crew.path}/cameras/unknown/frames").status() == 404
+    expect crew.assistant.get("{crew.path}/cameras").status() == 403
+  })
+}
+
+test "the lead can say where a camera rolls over" {
+  with_server(() => {
+    crew = new_crew()
+    _ = crew.list_card("A1", pictures(9_899, 9_900) + pictures(1, 2, 10))
+    expect crew.lead.get("{crew.path}/cameras").int_at("cameras.0.missing_frames") == 99
+
+    camera = "{crew.path}/cameras/R5-001"
+    expect crew.photographer.put(camera, `{"last_counter":9900}`).status() == 403
+    expect crew.lead.put(camera, `{"last_counter":9899}`).status() == 409
+    expect crew.lead.put("{camera}x", `{"last_counter":9900}`).status() == 404
+    expect crew.lead.put(camera, `{"last_counter":9900}`).status() == 204
+    expect crew.lead.get("{crew.path}/cameras").int_at("cameras.0.missing_frames") == 0
+  })
+}
+
+test "a capture time at either end of the calendar can be listed and shown" {
+  with_server(() => {
+    crew = new_crew()
+    body = helpers.listing("A1", pictures(1, 2))
+      .replace("2027-02-27T14:00:00.000Z", "0000-01-01T00:00:00Z")
+      .replace("2027-02-27T14:00:03.000Z", "9999-12-31T23:59:59.999Z")
+
+    for beyond in [body.replace("00Z", "00+01:00"), body.replace("999Z", "999-01:00")] {
+      expect crew.lead.post("{crew.path}/cards", beyond).status() == 400
+    }
+
+    expect crew.lead.post("{crew.path}/cards", body).status() == 201
+    expect crew.lead.get("{crew.path}/cameras").contains("9999-12-31T23:59:59.999Z")
+  })
+}

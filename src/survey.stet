@@ -1,0 +1,65 @@
+// Works out every camera's sequence from a wedding's listings. Nothing here is saved, so it doesn't
+// matter in which order the cards arrive.
+import ./access { Viewer }
+import ./counters { Counter, LastCounter }
+import ./sequence { Frame, Sighting }
+import ./state { Card, ListedFile, Shot, State }
+
+// Its frames name their cards by label, and there's at least one frame.
+pub data Camera { name: Text, last_counter: LastCounter, frames: List<Frame> }
+
+// In the order of their names.
+pub fn cameras(state: State, viewer: Viewer) -> List<Camera> {
+  var found = List<Camera>()
+  for name, sightings in sightings_by_camera(state, viewer) {
+    found.push(reconstruct(state, viewer, name, sightings))
+  }
+
+  found.sort_by(camera => camera.name[..])
+  found
+}
+
+pub fn camera(state: State, viewer: Viewer, name: Str) -> Camera? {
+  reconstruct(state, viewer, name, try sightings_by_camera(state, viewer).swap_remove(name))
+}
+
+fn reconstruct(state: State, viewer: Viewer, name: Str, take sightings: List<Sighting>) -> Camera {
+  declared = state.last_counters.get(viewer.key(name)).map(row => viewer.open(row))
+  highest = sightings.map(sighting => sighting.counter).max() else panic("a camera has a file")
+  last_counter = counters.last_counter(highest, declared)
+  Camera { name, last_counter, frames: sequence.reconstruct(sightings, last_counter) }
+}
+
+fn sightings_by_camera(state: State, viewer: Viewer) -> Map<Text, List<Sighting>> {
+  var found = Map<Text, List<Sighting>>()
+  each_shot(state, viewer, (card, file, shot) => {
+    found.get_or_insert(shot.camera, []).push(Sighting {
+      card: card.label,
+      counter: shot.counter,
+      captured_at: shot.captured_at,
+      sha256: file.sha256,
+    })
+  })
+
+  found
+}
+
+// Returns none if no card has a file from that camera.
+pub fn highest_counter(state: State, viewer: Viewer, name: Str) -> Counter? {
+  var highest: Counter? = none
+  each_shot(state, viewer, (_, _, shot) => {
+    if shot.camera == name { highest = max(highest else shot.counter, shot.counter) }
+  })
+
+  highest
+}
+
+fn each_shot(state: State, viewer: Viewer, visit: fn(Card, ListedFile, Shot)) {
+  for row in state.cards.all().under(viewer.wedding()) {
+    stored = row.value()
+    card = viewer.open(stored)
+    for file in card.files {
+      if file.shot is some(shot) { visit(card, file, shot) }
+    }
+  }
+}
