@@ -94,3 +94,5 @@ pub fn Crew.store_card(self, label: Str, files: [Picture]) -> Text {
 pub fn Crew.is_safe(self, card: Str) -> Bool {
   @assistant.get(card).json_at("safe_to_erase") == "true"
 }
+
+pub fn Crew.gaps(self, query: Str = "") -> Reply { @lead.get("{@path}/gaps{query}") }

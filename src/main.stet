@@ -14,6 +14,7 @@ import ./access
 import ./accounts
 import ./cameras
 import ./cards
+import ./reviews
 import ./state { database, store_options }
 import ./uploads
 import ./weddings
@@ -28,6 +29,7 @@ fn add_routes(edit router: http.Router<Text>) {
   cards.add_routes(edit router)
   uploads.add_routes(edit router)
   cameras.add_routes(edit router)
+  reviews.add_routes(edit router)
   router.health("/healthz", () => true)
 }
 

@@ -56,6 +56,9 @@ fn set_up_customer(name: Str) -> Customer {
   }
 
   _ = crew.store_card("{name} 1", [file])
+  _ = crew.list_card("{name} 2", [
+    Picture { ..file, contents: "{name}'s cake", counter: 500, second: 900 },
+  ])
   Customer {
     people: [crew.lead, crew.photographer, crew.assistant],
     leavers: [(spare, crew.lead.new_request("DELETE", "{crew.path}/crew/{spare_id}", ""))],

@@ -39,6 +39,11 @@ pub data ListedFile { name: FileName, length: Length, sha256: Checksum, shot: Sh
 
 pub data Card { label: Name, listed_by: Text, listed_at: Moment, files: List<ListedFile> }
 
+// What the lead makes of a gap. Every verdict but `searching` settles it.
+pub type Verdict = searching | deleted | lost | false_alarm
+pub type Note = Text where it.size <= 2_000
+pub data Review { verdict: Verdict, note: Note, reviewed_at: Moment }
+
 // Every key begins with a wedding's id, which is also the owner of every `Private` row.
 pub type State {
   pub weddings: store.Table<Text, Private<Wedding>> = store.Table(),
@@ -54,6 +59,9 @@ pub type State {
 
   // By camera name, for the cameras whose lead has said where they roll over.
   pub last_counters: store.Table<(Text, Text), Private<LastCounter>> = store.Table(),
+
+  // By gap id.
+  pub reviews: store.Table<(Text, Text), Private<Review>> = store.Table(),
 }
 
 pub State is store.Tables
@@ -82,7 +90,7 @@ pub State is saved_state.Stored {
 
   fn rules(before: State, after: State, edit tx: Tx) {
     // A new table won't compile until it's listed here.
-    State { weddings, crew, cards, files, last_counters } = after
+    State { weddings, crew, cards, files, last_counters, reviews } = after
 
     weddings_stay = weddings.all_old_rows(before.weddings, _ => false)
     kept_weddings_stay = tx.keeps_rule("a wedding is never removed or replaced", weddings_stay)
@@ -131,5 +139,20 @@ pub State is saved_state.Stored {
 
     kept_lead_sets_cameras = tx.keeps_rule("only the lead sets up a camera", lead_sets_cameras)
     proved require kept_lead_sets_cameras
+
+    lead_reviews = reviews.all_changes(before.reviews, ((wedding, _), _, _) => {
+      before.role(wedding, tx.user_id) == :lead
+    })
+
+    kept_lead_reviews = tx.keeps_rule("only the lead reviews a gap", lead_reviews)
+    proved require kept_lead_reviews
+
+    tx.guard_rule(
+      "a wedding has no more reviews than it may have files",
+      reviews.all_changes(before.reviews, ((wedding, _), _, _) => {
+        reviews.count_under(wedding) <= max_files_per_wedding
+      }),
+      message: "This wedding has too many reviews.",
+    )
   }
 }

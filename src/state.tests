@@ -71,3 +71,19 @@ test "only the lead sets up a camera" {
   allowed = is_allowed(user, state => state.last_counters.put(("w", "R5"), Private("w", 999)))
   expect allowed == (user == "lead")
 }
+
+fn review() -> Private<Review> {
+  Private("w", Review { verdict: :lost, note: "", reviewed_at: Moment.epoch() })
+}
+
+test "only the lead reviews a gap" {
+  user = each("lead", "photographer", "assistant", "stranger")
+  expect is_allowed(user, state => state.reviews.put(("w", "g"), review())) == (user == "lead")
+}
+
+test "a wedding has no more reviews than it may have files" {
+  count = each(200_000, 200_001)
+  allowed =
+    is_allowed("lead", state => for i in 0..count { state.reviews.put(("w", "{i}"), review()) })
+  expect allowed == (count == 200_000)
+}

@@ -1,9 +1,12 @@
-// Works out every camera's sequence from a wedding's listings. Nothing here is saved, so it doesn't
-// matter in which order the cards arrive.
+// Works out every camera's sequence and its gaps from a wedding's listings. Nothing here is saved,
+// so it doesn't matter in which order the cards arrive.
+import codec
+import sha256
 import ./access { Viewer }
 import ./counters { Counter, LastCounter }
+import ./gaps { Gap }
 import ./sequence { Frame, Sighting }
-import ./state { Card, ListedFile, Shot, State }
+import ./state { Card, ListedFile, Review, Shot, State }
 
 // Its frames name their cards by label, and there's at least one frame.
 pub data Camera { name: Text, last_counter: LastCounter, frames: List<Frame> }
@@ -21,6 +24,33 @@ pub fn cameras(state: State, viewer: Viewer) -> List<Camera> {
 
 pub fn camera(state: State, viewer: Viewer, name: Str) -> Camera? {
   reconstruct(state, viewer, name, try sightings_by_camera(state, viewer).swap_remove(name))
+}
+
+pub data Finding { id: Text, camera: Text, gap: Gap, review: Review? }
+
+pub fn Finding.is_open(self) -> Bool { @review?.verdict is none | some(:searching) }
+
+// By camera, and then in the order that they happened.
+pub fn findings(state: State, viewer: Viewer) -> List<Finding> {
+  var found = List<Finding>()
+  for one_camera in cameras(state, viewer) {
+    for gap in take gaps.find(one_camera.frames, one_camera.last_counter) {
+      id = gap_id(one_camera.name, gap)
+      review = state.reviews.get(viewer.key(id)).map(row => viewer.open(row))
+      found.push(Finding { id, camera: one_camera.name, gap, review })
+    }
+  }
+
+  found
+}
+
+// An id is a hash of what the lead was shown, so a gap that changes needs a new review. Saved
+// reviews are found by it, so any edit to this text would reopen them all.
+fn gap_id(camera_name: Str, gap: Gap) -> Text {
+  before = "{gap.before.counter} {gap.before.captured_at.micros()}"
+  after = "{gap.after.counter} {gap.after.captured_at.micros()}"
+  facts = "{before} {after} {counters.count(gap.missing)} {gap.kind.name} {camera_name}"
+  codec.hex(sha256.sha256(facts)[..16])
 }
 
 fn reconstruct(state: State, viewer: Viewer, name: Str, take sightings: List<Sighting>) -> Camera {
