@@ -13,6 +13,7 @@ import ./paging
 import ./state {
   Card, database, FileName, Length, ListedFile, max_files_per_wedding, Name, Shot, State,
 }
+import ./survey
 import ./uploads
 
 const max_cards_per_wedding = 1_000
@@ -51,6 +52,8 @@ fn NewFile.to_listed(self) -> ListedFile {
   ListedFile { name: @name, length: @length, sha256: @sha256.lower_ascii(), shot }
 }
 
+data Listed is Json { id: Text, label: Text, files: Int }
+
 fn create(caller: SignedIn<Text>, request: Request, wedding: Str, new: NewCard) -> Response {
   files = new.files.map(file => file.to_listed())
   database.write(request, caller, (state, tx) => {
@@ -59,7 +62,7 @@ fn create(caller: SignedIn<Text>, request: Request, wedding: Str, new: NewCard) 
     check_room_for(state, viewer, card)
 
     id = tx.new_id()
-    response = Created(erasing.report(state, viewer, id, card)).respond()
+    response = Created(Listed { id, label: card.label, files: card.files.size }).respond()
     state.cards.insert(viewer.key(id), Private(wedding, card))
     response
   })
@@ -92,10 +95,11 @@ data Cards is Json { cards: List<CardReport> }
 fn list(caller: SignedIn<Text>, request: Request, wedding: Str) -> Cards {
   database.read(request, state => {
     viewer = access.viewer_for(state, caller, wedding, :see_cards)
+    held = erasing.held_labels(survey.findings(state, viewer))
     var cards = List<CardReport>()
     for row in state.cards.all().under(wedding) {
       stored = row.value()
-      cards.push(erasing.report(state, viewer, row.key().1, viewer.open(stored)))
+      cards.push(erasing.report(state, viewer, row.key().1, viewer.open(stored), held))
     }
 
     Cards { cards }
@@ -106,7 +110,8 @@ fn show(caller: SignedIn<Text>, request: Request, wedding: Str, card: Str) -> Ca
   database.read(request, state => {
     viewer = access.viewer_for(state, caller, wedding, :see_cards)
     row = error.found(state.cards.get(viewer.key(card)))
-    erasing.report(state, viewer, card, viewer.open(row))
+    held = erasing.held_labels(survey.findings(state, viewer))
+    erasing.report(state, viewer, card, viewer.open(row), held)
   })
 }
 

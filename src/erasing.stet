@@ -2,6 +2,7 @@
 import json { Json }
 import ./access { Viewer }
 import ./state { Card, ListedFile, State }
+import ./survey { Finding }
 import ./uploads
 
 // What the crew are told about a card.
@@ -12,6 +13,7 @@ pub data CardReport is Json {
   listed_at: Moment,
   files: Int,
   files_to_upload: Int,
+  waiting_for_lead: Bool,
   safe_to_erase: Bool,
 }
 
@@ -22,10 +24,14 @@ spec fn is_stored(state: State, viewer: Viewer, listed: ListedFile) -> Bool {
     and file.sha256 == listed.sha256
 }
 
-pub fn report(state: State, viewer: Viewer, id: Str, card: Card) -> CardReport {
+// `held` is from `held_labels`.
+pub fn report(state: State, viewer: Viewer, id: Str, card: Card, held: Set<Text>) -> CardReport {
+  spec is_all_stored = every listed in card.files { is_stored(state, viewer, listed) }
   claim result.id == id and result.label == card.label
-  claim result.safe_to_erase == every listed in card.files { is_stored(state, viewer, listed) }
+  claim if result.safe_to_erase { is_all_stored }
+  claim result.safe_to_erase == (is_all_stored and not held.has(card.label))
 
+  waiting_for_lead = held.has(card.label)
   files_to_upload = count_unstored(state, viewer, card.files)
   CardReport {
     id,
@@ -34,7 +40,8 @@ pub fn report(state: State, viewer: Viewer, id: Str, card: Card) -> CardReport {
     listed_at: card.listed_at,
     files: card.files.size,
     files_to_upload,
-    safe_to_erase: files_to_upload == 0,
+    waiting_for_lead,
+    safe_to_erase: files_to_upload == 0 and not waiting_for_lead,
   }
 }
 
@@ -49,4 +56,33 @@ fn count_unstored(state: State, viewer: Viewer, files: [ListedFile]) -> Size {
   }
 
   count
+}
+
+// Returns the labels of the cards that have to wait for the lead. The missing frames may be on a
+// card beside their gap, in a folder that its listing skipped, or deleted but still recoverable.
+pub fn held_labels(findings: [Finding]) -> Set<Text> {
+  claim every label: Text {
+    result.has(label) == any finding in findings { holds_back(finding, label) }
+  }
+
+  var held = Set<Text>()
+  for finding in findings {
+    needs_lead = match finding.review {
+      some(review) => review.verdict is :searching
+      none => finding.gap.kind.suggests_card
+    }
+
+    if needs_lead {
+      held.extend(finding.gap.before.cards)
+      held.extend(finding.gap.after.cards)
+    }
+  }
+
+  held
+}
+
+spec fn holds_back(finding: Finding, label: Text) -> Bool {
+  is_beside = finding.gap.before.cards.has(label) or finding.gap.after.cards.has(label)
+  is_unreviewed_card = finding.review is none and finding.gap.kind != :deletions
+  is_beside and (is_unreviewed_card or finding.review?.verdict == :searching)
 }

@@ -62,6 +62,56 @@ test "a checksum may be listed in capitals" {
   })
 }
 
+test "the cards beside a suspected missing card wait until the lead settles the gap" {
+  with_server(() => {
+    crew = new_crew()
+    elsewhere = crew.store_card("A0", pictures(1, 1))
+    beside = [
+      crew.store_card("A1", pictures(2, 3, 10)),
+      crew.store_card("A1 mirror", pictures(2, 3, 10)),
+      crew.store_card("A3", [picture(each(1, 500), 3_600)]),
+    ]
+
+    expect crew.is_safe(elsewhere) and not beside.any(card => crew.is_safe(card))
+    expect crew.assistant.get("{crew.path}/cards").json_at("cards.1.waiting_for_lead") == "true"
+
+    crew.review_first_gap("searching")
+    expect not beside.any(card => crew.is_safe(card))
+    crew.review_first_gap(each("deleted", "lost", "false_alarm"))
+    expect beside.all(card => crew.is_safe(card))
+  })
+}
+
+test "finding the missing card frees the cards beside it" {
+  with_server(() => {
+    crew = new_crew()
+    first = crew.store_card("A1", pictures(1, 1))
+    _ = crew.list_card("A3", pictures(50, 50, 600))
+    expect not crew.is_safe(first)
+    _ = crew.list_card("A2", pictures(2, 49, 100))
+    expect crew.is_safe(first)
+  })
+}
+
+test "deletions hold a card back only while the lead is searching for them" {
+  with_server(() => {
+    crew = new_crew()
+    card = crew.store_card("A1", [picture(1, 0), picture(3, 10)])
+    expect crew.is_safe(card)
+    crew.review_first_gap("searching")
+    expect not crew.is_safe(card)
+  })
+}
+
+test "no review makes a card safe while one of its files isn't stored" {
+  with_server(() => {
+    crew = new_crew()
+    card = crew.list_card("A1", [picture(1, 0), picture(500, 600)])
+    crew.review_first_gap("lost")
+    expect not crew.is_safe(card)
+  })
+}
+
 // This runs many times, with a crash, a power loss or a disk fault at each write in turn.
 test "whatever fails, a card that was called safe can be fetched in full" {
   with_server(() => {

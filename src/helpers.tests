@@ -96,3 +96,8 @@ pub fn Crew.is_safe(self, card: Str) -> Bool {
 }
 
 pub fn Crew.gaps(self, query: Str = "") -> Reply { @lead.get("{@path}/gaps{query}") }
+
+pub fn Crew.review_first_gap(self, verdict: Str) {
+  path = "{@path}/gaps/{@gaps().text_at("gaps.0.id")}/review"
+  expect @lead.put(path, json.object().put("verdict", verdict).finish()).status() == 200
+}
