@@ -23,6 +23,7 @@ pub fn add_routes(edit router: http.Router<Text>) {
     group.write("POST /weddings/:wedding/cards", create)
   })
 
+  router.write("POST /weddings/:wedding/cards/:card/withdraw", withdraw)
   router.read("GET /weddings/:wedding/cards", list)
   router.read("GET /weddings/:wedding/cards/:card", show)
   router.read("GET /weddings/:wedding/cards/:card/files", list_files)
@@ -74,6 +75,7 @@ fn check_room_for(state: State, viewer: Viewer, card: Card) {
     stored = row.value()
     other = viewer.open(stored)
     file_count += other.files.size
+    if state.withdrawals.has(row.key()) { continue }
 
     // An assistant goes by the label, and could erase the wrong one of two cards that share it.
     if unicode.name_key(other.label) == unicode.name_key(card.label) {
@@ -88,6 +90,17 @@ fn check_room_for(state: State, viewer: Viewer, card: Card) {
   if file_count > max_files_per_wedding {
     fail error.conflict("a wedding can list {max_files_per_wedding} files", code: "over_quota")
   }
+}
+
+// Sets a mistaken listing aside, so that the card can be listed again. The listing is kept, since
+// it's the way to the files that were stored for it.
+fn withdraw(caller: SignedIn<Text>, request: Request, wedding: Str, card: Str) -> Response {
+  database.write(request, caller, (state, tx) => {
+    key = access.writer_for(state, tx, wedding, :manage).key(card)
+    if not state.cards.has(key) { fail error.not_found() }
+    if not state.withdrawals.has(key) { state.withdrawals.insert(key, Private(wedding, tx.now)) }
+    http.empty(204)
+  })
 }
 
 data Cards is Json { cards: List<CardReport> }

@@ -56,6 +56,25 @@ test "a listing that's empty or malformed is refused" {
   })
 }
 
+test "a withdrawn listing is never safe and makes no gaps, but its files can still be fetched" {
+  with_server(() => {
+    (crew, files) = (new_crew(), [picture(1, 0), picture(3, 10)])
+    wrong = crew.store_card("A1", files)
+    expect crew.is_safe(wrong) and crew.gaps().int_at("gaps.size") == 1
+    expect crew.photographer.post("{wrong}/withdraw", "").status() == 403
+    expect crew.lead.post("{crew.path}/cards/unknown/withdraw", "").status() == 404
+    for _ in 0..2 {
+      expect crew.lead.post("{wrong}/withdraw", "").status() == 204
+    }
+
+    expect not crew.is_safe(wrong) and crew.gaps().int_at("gaps.size") == 0
+    expect crew.lead.get("{wrong}/files/1").body == files[1].contents
+
+    again = crew.list_card("A1", [files[0], picture(2, 5), files[1]])
+    expect crew.assistant.get(again).int_at("files_to_upload") == 1
+  })
+}
+
 test "a wedding has a limit on its cards and on its files" {
   var state = State {}, tx = saved_state.fake_tx("ann", Moment.epoch())
   state.crew.insert(("w", "ann"), :lead)

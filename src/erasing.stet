@@ -14,6 +14,7 @@ pub data CardReport is Json {
   files: Int,
   files_to_upload: Int,
   waiting_for_lead: Bool,
+  withdrawn: Bool,
   safe_to_erase: Bool,
 }
 
@@ -27,11 +28,13 @@ spec fn is_stored(state: State, viewer: Viewer, listed: ListedFile) -> Bool {
 // `held` is from `held_labels`.
 pub fn report(state: State, viewer: Viewer, id: Str, card: Card, held: Set<Text>) -> CardReport {
   spec is_all_stored = every listed in card.files { is_stored(state, viewer, listed) }
+  spec is_current = state.withdrawals.row(viewer.key(id)) is none
   claim result.id == id and result.label == card.label
   claim if result.safe_to_erase { is_all_stored }
-  claim result.safe_to_erase == (is_all_stored and not held.has(card.label))
+  claim result.safe_to_erase == (is_all_stored and is_current and not held.has(card.label))
 
-  waiting_for_lead = held.has(card.label)
+  withdrawn = state.withdrawals.has(viewer.key(id))
+  waiting_for_lead = held.has(card.label) and not withdrawn
   files_to_upload = count_unstored(state, viewer, card.files)
   CardReport {
     id,
@@ -41,7 +44,8 @@ pub fn report(state: State, viewer: Viewer, id: Str, card: Card, held: Set<Text>
     files: card.files.size,
     files_to_upload,
     waiting_for_lead,
-    safe_to_erase: files_to_upload == 0 and not waiting_for_lead,
+    withdrawn,
+    safe_to_erase: files_to_upload == 0 and not waiting_for_lead and not withdrawn,
   }
 }
 

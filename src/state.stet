@@ -54,6 +54,9 @@ pub type State {
   // By card id.
   pub cards: store.Table<(Text, Text), Private<Card>> = store.Table(),
 
+  // When the lead withdrew a card's listing, by card id.
+  pub withdrawals: store.Table<(Text, Text), Private<Moment>> = store.Table(),
+
   // By checksum.
   pub files: store.Table<(Text, Text), Private<File>> = store.Table(),
 
@@ -90,7 +93,7 @@ pub State is saved_state.Stored {
 
   fn rules(before: State, after: State, edit tx: Tx) {
     // A new table won't compile until it's listed here.
-    State { weddings, crew, cards, files, last_counters, reviews } = after
+    State { weddings, crew, cards, withdrawals, files, last_counters, reviews } = after
 
     weddings_stay = weddings.all_old_rows(before.weddings, _ => false)
     kept_weddings_stay = tx.keeps_rule("a wedding is never removed or replaced", weddings_stay)
@@ -121,6 +124,13 @@ pub State is saved_state.Stored {
 
     kept_photographers_list = tx.keeps_rule("only photographers list cards", photographers_list)
     proved require kept_photographers_list
+
+    lead_withdraws = withdrawals.all_changes(before.withdrawals, ((wedding, _), old_row, _) => {
+      before.role(wedding, tx.user_id) == :lead and old_row is none
+    })
+
+    kept_lead_withdraws = tx.keeps_rule("only the lead withdraws a card, for good", lead_withdraws)
+    proved require kept_lead_withdraws
 
     files_stay = files.all_old_rows(before.files, _ => false)
     kept_files_stay = tx.keeps_rule("a stored file is never removed or replaced", files_stay)

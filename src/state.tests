@@ -8,6 +8,7 @@ fn is_allowed(user_id: Str, make_edit: fn(edit State)) -> Bool {
   before.weddings.insert("w", Private("w", Wedding { name: "Kim and Lee" }))
   for role in Role.all { before.crew.insert(("w", role.name), role) }
   before.cards.insert(("w", "c"), card("A1"))
+  before.withdrawals.insert(("w", "c"), Private("w", Moment.epoch()))
   before.files.insert(("w", "f"), file("vows"))
   var after = copy before, tx = saved_state.fake_tx(user_id, Moment.epoch())
   make_edit(edit after)
@@ -53,6 +54,14 @@ test "only photographers list cards" {
   user = each("lead", "photographer", "assistant", "stranger")
   allowed = is_allowed(user, state => state.cards.put(("w", "d"), card("B1")))
   expect allowed == (user is "lead" | "photographer")
+}
+
+test "only the lead withdraws a card, for good" {
+  user = each("lead", "photographer", "assistant", "stranger")
+  allowed =
+    is_allowed(user, state => state.withdrawals.put(("w", "d"), Private("w", Moment.epoch())))
+  expect allowed == (user == "lead")
+  expect not is_allowed(user, state => state.withdrawals.remove(("w", "c")))
 }
 
 test "a stored file is never removed or replaced" {

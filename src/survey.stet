@@ -86,6 +86,7 @@ pub fn highest_counter(state: State, viewer: Viewer, name: Str) -> Counter? {
 
 fn each_shot(state: State, viewer: Viewer, visit: fn(Card, ListedFile, Shot)) {
   for row in state.cards.all().under(viewer.wedding()) {
+    if state.withdrawals.has(row.key()) { continue }
     stored = row.value()
     card = viewer.open(stored)
     for file in card.files {
