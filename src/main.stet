@@ -43,7 +43,8 @@ fn main() {
   host = settings.host("HOST") else "127.0.0.1"
   port = settings.port("PORT") else 8080
 
-  http_config = http.Config { max_body: 65_536 }
+  // Most routes survey a whole wedding, and the largest takes more than the default memory.
+  http_config = http.Config { max_body: 65_536, memory: 1 << 30 }
 
   // Check the settings first, since opening the data may upgrade it, and that can't be undone.
   http_config.validate(host)

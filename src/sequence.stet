@@ -88,7 +88,6 @@ fn Run.add(edit self, position: Int, sighting: Sighting) {
 }
 
 fn Run.into_frames(take self) -> List<Frame> {
-  var entries = @frames.entry_list()
-  entries.sort_by_int(entry => entry.key)
-  entries.map(entry => entry.value)
+  positions = @frames.keys().sorted()
+  positions.map(position => @frames.swap_remove(position) else panic("that's one of its keys"))
 }

@@ -1,12 +1,21 @@
-// Tries the built server on real sockets and files. It's run in an empty folder, with the program's
-// path in PROGRAM, a free port in PORT, and its address in URL.
+// Tries the built server on real sockets and files, with a large upload and the largest weddings
+// that the limits allow. It's run in an empty folder, with the program's path in PROGRAM, a free
+// port in PORT, and its address in URL.
+import codec
 import exec
 import json { Json }
 import settings
+import sha256
 import web
 
 data Joined is Json { token: Text }
 data Made is Json { id: Text }
+data Shot { camera: Text, captured_at: Moment, counter: Int }
+data File { name: Text, length: Int, sha256: Text, shot: Shot? }
+data Listing is Json { label: Text, files: List<File> }
+data Card is Json { files_to_upload: Int, safe_to_erase: Bool }
+data Cards is Json { cards: List<Card> }
+data Gaps is Json { gaps: List<Made> }
 
 // Starts the server, and waits until it says that it's ready.
 fn start() -> exec.Child {
@@ -17,12 +26,80 @@ fn start() -> exec.Child {
   server
 }
 
+fn new_wedding(api: web.Client) -> Text {
+  api.post_json<Made>("/weddings", `{"name":"Kim and Lee"}`).id
+}
+
+fn list_card(api: web.Client, wedding: Str, listing: Listing) -> Text {
+  api.post_json<Made>("/weddings/{wedding}/cards", json.encode(listing)).id
+}
+
+// Lists 200,000 files with the longest names, and with a gap after nearly every one.
+fn try_largest_wedding(api: web.Client, card_count: Int, camera_count: Int) {
+  (wedding, files_each) = (new_wedding(api), 200_000 / card_count)
+  var began = Clock.monotonic()
+  for card in 0..card_count {
+    files = List.filled_by(files_each, i => {
+      n = card * files_each + i
+      shot = Shot {
+        camera: (n % camera_count).zero_pad(200),
+        captured_at: Moment.epoch() + n * 1s,
+        counter: 2 * n % 9_999 + 1,
+      }
+
+      File { name: n.zero_pad(255), length: 256 << 30, sha256: n.zero_pad(64), shot }
+    })
+
+    _ = list_card(api, wedding, Listing { label: card.zero_pad(200), files })
+  }
+
+  Console.print("{card_count} cards, {camera_count} cameras: {Clock.monotonic() - began} to list")
+  began = Clock.monotonic()
+  cards = api.get_json<Cards>("/weddings/{wedding}/cards").cards
+  if cards.sum(card => card.files_to_upload) != 200_000 { panic("files went uncounted") }
+
+  camera = 0.zero_pad(200)
+  _ = api.get("/weddings/{wedding}/cameras?limit=1000")
+  _ = api.get("/weddings/{wedding}/cameras/{camera}/frames?limit=1000")
+  setting = web.Request { method: "PUT", body: :json(`{"last_counter":9999}`) }
+  _ = api.request("/weddings/{wedding}/cameras/{camera}", setting)
+
+  gaps = api.get_json<Gaps>("/weddings/{wedding}/gaps?limit=1000").gaps
+  if gaps.size != if camera_count == 1 { 1_000 } else { 0 } { panic("the gaps are wrong") }
+  if gaps.last() is some(gap) {
+    review = web.Request { method: "PUT", body: :json(`{"verdict":"deleted"}`) }
+    _ = api.request("/weddings/{wedding}/gaps/{gap.id}/review", review)
+  }
+
+  Console.print("  and {Clock.monotonic() - began} for the other routes")
+}
+
 fn main() {
   url = settings.url("URL") else panic("URL isn't set")
-  var api = web.Client { site: web.site(url) }
-  server = start()
+  var api = web.Client { site: web.site(url), timeout: 2m }, server = start()
   token = api.post_json<Joined>("/join", `{"name":"ann","password":"a long password"}`).token
   api.auth = web.bearer_from_secret(copy token, url)
-  _ = api.post_json<Made>("/weddings", `{"name":"Kim and Lee"}`)
-  if exec.stop(server, :term, 10s) is not :exited(0) { panic("the server didn't stop cleanly") }
+
+  wedding = new_wedding(api)
+  raw = List.filled_by(100 << 20, i => u8(i % 251))
+  file = File { name: "A.CR3", length: raw.size, sha256: codec.hex(sha256.sha256(raw)), shot: none }
+  card = list_card(api, wedding, Listing { label: "A1", files: [file] })
+  upload = web.Request { method: "PUT", body: :bytes("application/octet-stream", raw) }
+  _ = api.request("/weddings/{wedding}/cards/{card}/files/0", upload)
+
+  // The file is really on the disk.
+  _ = exec.stop(server, :kill, 0s)
+  server = start()
+  if not api.get_json<Card>("/weddings/{wedding}/cards/{card}").safe_to_erase {
+    panic("the card isn't safe to erase")
+  }
+
+  fetch = web.Request { max_body: raw.size }
+  if api.request("/weddings/{wedding}/cards/{card}/files/0", fetch).body != raw {
+    panic("the file came back changed")
+  }
+
+  try_largest_wedding(api, card_count: 4, camera_count: 1)
+  try_largest_wedding(api, card_count: 1_000, camera_count: 200_000)
+  if exec.stop(server, :term, 30s) is not :exited(0) { panic("the server didn't stop cleanly") }
 }
