@@ -56,7 +56,7 @@ fn NewFile.to_listed(self) -> ListedFile {
 data Listed is Json { id: Text, label: Text, files: Int }
 
 fn create(caller: SignedIn<Text>, request: Request, wedding: Str, new: NewCard) -> Response {
-  files = new.files.map(file => file.to_listed())
+  files = Frozen.of(new.files.map(file => file.to_listed()))
   database.write(request, caller, (state, tx) => {
     viewer = access.writer_for(state, tx, wedding, :upload)
     card = Card { label: new.label, listed_by: tx.user_id, listed_at: tx.now, files }
@@ -70,6 +70,7 @@ fn create(caller: SignedIn<Text>, request: Request, wedding: Str, new: NewCard) 
 }
 
 fn check_room_for(state: State, viewer: Viewer, card: Card) {
+  label_key = unicode.name_key(card.label)
   var file_count = card.files.size
   for row in state.cards.all().under(viewer.wedding()) {
     stored = row.value()
@@ -78,7 +79,7 @@ fn check_room_for(state: State, viewer: Viewer, card: Card) {
     if state.withdrawals.has(row.key()) { continue }
 
     // An assistant goes by the label, and could erase the wrong one of two cards that share it.
-    if unicode.name_key(other.label) == unicode.name_key(card.label) {
+    if unicode.name_key(other.label) == label_key {
       fail error.conflict("another card has that label", code: "label_taken")
     }
   }

@@ -85,7 +85,7 @@ test "a wedding has a limit on its cards and on its files" {
     label: "new",
     listed_by: "ann",
     listed_at: tx.now,
-    files: List.filled(files_each, file),
+    files: Frozen.of(List.filled(files_each, file)),
   }
 
   for i in 1..cards {

@@ -37,7 +37,8 @@ pub data Shot { camera: Text, captured_at: Moment, counter: Counter }
 // A file that isn't a picture, such as a camera's catalog, has no shot.
 pub data ListedFile { name: FileName, length: Length, sha256: Checksum, shot: Shot? }
 
-pub data Card { label: Name, listed_by: Text, listed_at: Moment, files: List<ListedFile> }
+// Every upload reads its card, so `files` is shared and not copied.
+pub data Card { label: Name, listed_by: Text, listed_at: Moment, files: Frozen<List<ListedFile>> }
 
 // What the lead makes of a gap. Every verdict but `searching` settles it.
 pub type Verdict = searching | deleted | lost | false_alarm

@@ -17,7 +17,7 @@ fn is_allowed(user_id: Str, make_edit: fn(edit State)) -> Bool {
 }
 
 fn card(label: Name) -> Private<Card> {
-  Private("w", Card { label, listed_by: "lead", listed_at: Moment.epoch(), files: [] })
+  Private("w", Card { label, listed_by: "lead", listed_at: Moment.epoch(), files: Frozen.of([]) })
 }
 
 fn file(contents: Str) -> Private<File> { Private("w", attachments.fake_file(contents)) }
