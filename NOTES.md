@@ -18,3 +18,25 @@
    card wait for the lead.
 5. A mirrored card doesn't count its frames twice, or make a gap.
 6. Only a wedding's crew can see or change anything of it, and only its lead can review a gap.
+
+## Other rules
+- A listing has 1 to 50,000 files. An empty one is refused, since an unreadable card looks empty.
+- A wedding has at most 200 crew, 1,000 cards, 200,000 listed files, 200,000 reviews and 16 TiB of
+  files. Withdrawn cards count. A file has at most 256 GiB.
+- A file's name has at most 255 bytes, a review's note 2,000, and any other name or label 200.
+- A wedding's cards need different labels, ignoring case and outer spaces. Frames and gaps name
+  cards by label.
+- Camera names ignore ASCII case and outer spaces, and are shown in capitals.
+- A file is stored once for a wedding, so a mirrored card's copies needn't be uploaded.
+- An upload that's longer than listed gets 413, and any other mismatch gets 422.
+- One camera's files are one frame if they share a counter, and either have the same checksum or
+  were captured within 2 seconds.
+- Unless the lead says otherwise, a camera rolls over at the first row of nines that holds its
+  highest counter, from 9999 up, or at 999 if that's exactly its highest. The lead's number is
+  ignored once a listing goes past it.
+- A counter that falls has rolled over if it was in the upper half of its range, and the rest could
+  have been shot in the time, at 200 frames and then one a second. Otherwise it was reset.
+- Counter 0 is never reported as missing.
+- A gap whose ends, size or kind change is a new gap, with no review.
+- A lead adds people without asking them, and stays the lead for good. Someone who isn't on the crew
+  gets 404.
