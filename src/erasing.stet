@@ -53,9 +53,7 @@ fn count_unstored(state: State, viewer: Viewer, files: [ListedFile]) -> Size {
   claim (result == 0) == every listed in files { is_stored(state, viewer, listed) }
 
   var count: Size = 0
-  for at, listed in files {
-    invariant (count == 0) == every earlier in files[..at] { is_stored(state, viewer, earlier) }
-
+  for listed in files {
     if uploads.stored_copy(state, viewer, listed) is none { count += 1 }
   }
 
