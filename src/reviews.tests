@@ -79,3 +79,62 @@ test "a review doesn't carry over to what's left of a gap, even if the card arri
     expect crew.gaps("?open=true").int_at("gaps.0.missing_frames") == 496
   })
 }
+
+// Saved reviews are found by these ids. If this test fails, every gap that a lead has settled would
+// reopen, so mend `survey.gap_id` and leave the ids as they are.
+test "a gap's id is the same in every release" {
+  with_server(() => {
+    crew = new_crew()
+    _ = crew.list_card("A1", [picture(9_900, 0), picture(9_903, 10)])
+    _ = crew.list_card("A3", [picture(31, 3_600)])
+    _ = crew.list_card("A4", [picture(1, 7_200)])
+
+    gaps = crew.gaps()
+    expect List.filled_by(3, i => (gaps.text_at("gaps.{i}.kind"), gaps.text_at("gaps.{i}.id"))) == [
+      ("deletions", "9602c766b344ae350351652740b47dff"),
+      ("missing_card", "bf1e318624562fdf7a01a641e553be36"),
+      ("reset_after_pause", "6770a275762c5d8f0fc504e8bd59ef91"),
+    ]
+  })
+}
+
+test "a review stays with its gap when a mirror arrives, or a card is listed again" {
+  with_server(() => {
+    crew = new_crew()
+    first = crew.list_card("A1", pictures(1, 2))
+    _ = crew.list_card("A3", pictures(501, 502, 3_600))
+    crew.review_first_gap("lost")
+
+    _ = crew.list_card("mirror", pictures(501, 502, 3_600))
+    expect crew.lead.post("{first}/withdraw", "").status() == 204
+    _ = crew.list_card("A1 again", pictures(1, 2))
+    expect crew.gaps().text_at("gaps.0.review.verdict") == "lost"
+  })
+}
+
+test "a review doesn't settle the same gap on another camera, or in another wedding" {
+  with_server(() => {
+    (crew, other, files) = (new_crew(), new_crew("bo"), [picture(1, 0), picture(500, 600)])
+    _ = crew.list_card("A1", files)
+    _ = crew.list_card("B1", files.map(file => Picture { ..file, camera: "Z9" }))
+    _ = other.list_card("A1", files)
+    crew.review_first_gap("lost")
+
+    open = crew.gaps("?open=true")
+    expect open.int_at("gaps.size") == 1 and open.text_at("gaps.0.camera") == "Z9"
+    expect other.gaps("?open=true").int_at("gaps.size") == 1
+  })
+}
+
+test "deletions that were settled are reviewed again if they come to suggest a card" {
+  with_server(() => {
+    crew = new_crew()
+    mirror = crew.list_card("mirror", [picture(1, 0), picture(20, 60)])
+    _ = crew.list_card("A1", [picture(1, 0)])
+    _ = crew.list_card("A2", [picture(20, 60)])
+    crew.review_first_gap("deleted")
+
+    expect crew.lead.post("{mirror}/withdraw", "").status() == 204
+    expect crew.gaps("?open=true").text_at("gaps.0.kind") == "missing_card"
+  })
+}
