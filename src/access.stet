@@ -15,6 +15,15 @@ table may(role: Role, action: Action) -> Bool {
   _             | _                        => false
 }
 
+// The same rule, as README.md words it.
+spec fn is_permitted(role: Role?, action: Action) -> Bool {
+  match action {
+    :see_cards => role is not none
+    :see_pictures | :upload => role is some(:lead | :photographer)
+    :manage => role is some(:lead)
+  }
+}
+
 // Someone on a wedding's crew, who may do what they asked to.
 pub check Viewer { reader: Reader, pub readonly role: Role }
 
@@ -24,6 +33,7 @@ pub fn viewer_for(
   wedding: Str,
   action: Action,
 ) -> Viewer {
+  claim succeeds == is_permitted(state.role(wedding, caller.id), action)
   claim if succeeds {
     result.wedding() == wedding and state.role(wedding, caller.id) is not none
   }
@@ -34,6 +44,7 @@ pub fn viewer_for(
 
 // Use this inside a change, so that a proof of the rules knows who the change is for.
 pub fn writer_for(state: State, tx: Tx, wedding: Str, action: Action) -> Viewer {
+  claim succeeds == is_permitted(state.role(wedding, tx.user_id), action)
   claim if succeeds {
     result.wedding() == wedding and state.role(wedding, tx.user_id) is not none
   }

@@ -59,8 +59,16 @@ fn set_up_customer(name: Str) -> Customer {
   _ = crew.list_card("{name} 2", [
     Picture { ..file, contents: "{name}'s cake", counter: 500, second: 900 },
   ])
+
+  // These cover the routes that are added later, too.
+  under = "/weddings/:wedding"
+  card_reads = "{under}/crew {under}/cards {under}/cards/:card {under}/cards/:card/files"
   Customer {
     people: [crew.lead, crew.photographer, crew.assistant],
+    refused: [
+      (crew.assistant, "GET {under}/* except {card_reads}"),
+      (crew.assistant, "POST PUT PATCH DELETE {under}/*"),
+    ],
     leavers: [(spare, crew.lead.new_request("DELETE", "{crew.path}/crew/{spare_id}", ""))],
   }
 }
