@@ -66,13 +66,13 @@ fn Run.position_of(self, sighting: Sighting) -> Int? {
   if @frames.get(earlier) is some(frame) {
     if sighting.captured_at - frame.captured_at <= time_tolerance { return earlier }
   } else if behind <= full_turn / 2 {
-    // Within one instant, the frames from before a rollover are sorted after those that follow it.
-    if pause == 0s { return earlier }
+    // Within one instant, the frames from before a rollover are sorted after those that follow it,
+    // and so is a frame whose time wasn't rounded down with the rest.
+    if pause <= time_tolerance { return earlier }
 
     // A frame that fills a hole is only late by the clock, unless it's on a fresh card, where the
     // camera may have started counting again.
-    is_same_shoot = @cards.has(sighting.card) or pause <= time_tolerance
-    if earlier > @lowest and is_same_shoot { return earlier }
+    if earlier > @lowest and @cards.has(sighting.card) { return earlier }
   }
 
   if counters.turn(top.counter, sighting.counter, @last, pause) is :reset { return none }

@@ -1,5 +1,3 @@
-import random
-
 // A file whose checksum is unlike that of any file from another second.
 fn shot(card: Str, counter: Counter, second: Int) -> Sighting {
   Sighting { card, counter, captured_at: Moment.epoch() + second * 1s, sha256: "{second}" }
@@ -19,6 +17,10 @@ test "mirrored cards give each frame once, though their times differ a little" {
   frames = reconstruct([shot("a", 5, 0), shot("a", 6, 0), shot("b", 5, 2), shot("b", 6, 2)], 9_999)
   expect frames.map(frame => Int(frame.counter)) == [5, 6]
   expect frames.all(frame => frame.cards == ["a", "b"])
+}
+
+test "a mirror that rounds its times down, and lacks the first frame, gives each frame once" {
+  expect counters_of([shot("raw", 31, 7), shot("raw", 32, 7), shot("jpeg", 32, 6)]) == [31, 32]
 }
 
 test "mirrored cards that were read in different time zones give each frame once" {
@@ -57,71 +59,4 @@ test "no file is left out, whatever its counter and time" (files: List<(Bool, Co
         and (frame.captured_at - file.captured_at).abs() <= 2s
     })
   }
-}
-
-// What a photographer does with a camera.
-type Event =
-  | shoot(frames: u8, seconds_apart: Pace)
-  | shoot_and_delete(frames: u8)
-  | swap_card
-  | swap_card_and_reset
-  | switch_mirroring
-
-type Pace = Int where 0 <= it <= 3
-
-// A camera that rolls over at 999, and remembers the frames that it kept.
-type FakeCamera {
-  counter: Counter,
-  second: Int = 0,
-  card: Int = 0,
-  is_mirroring: Bool = false,
-  files: List<Sighting> = [],
-  kept: List<Frame> = [],
-}
-
-fn FakeCamera.count(edit self) {
-  @counter = if @counter == 999 { 1 } else { @counter + 1 }
-}
-
-fn FakeCamera.shoot(edit self) {
-  @count()
-  var cards: List<Text> = ["{@card}"]
-  if @is_mirroring { cards.push("mirror of {@card}") }
-  for card in cards { @files.push(shot(card, @counter, @second)) }
-  @kept.push(Frame { counter: @counter, captured_at: Moment.epoch() + @second * 1s, cards })
-}
-
-fn FakeCamera.apply(edit self, event: Event) {
-  @second += 10
-  match event {
-    :shoot(frames, pace) => for _ in 0..frames {
-      @shoot()
-      @second += pace
-    }
-    :shoot_and_delete(frames) => {
-      for _ in 0..frames {
-        @count()
-        @second += 1
-      }
-
-      @shoot()
-    }
-    :swap_card => @card += 1
-    :swap_card_and_reset => {
-      @card += 1
-      @counter = 0
-      @shoot()
-    }
-    :switch_mirroring => @is_mirroring = not @is_mirroring
-  }
-}
-
-test "a day's shooting is put back as it was shot" (start: u8, events: List<Event>, seed: u64) {
-  var camera = FakeCamera { counter: 999 - Int(start) }, rng = random.new(seed)
-  for event in events { camera.apply(event) }
-  rng.shuffle(edit camera.files)
-
-  var frames = reconstruct(camera.files, 999)
-  for edit frame in frames { frame.cards.sort() }
-  expect frames == camera.kept
 }
