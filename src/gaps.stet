@@ -113,7 +113,7 @@ fn gap_between(before: Frame, after: Frame, last: LastCounter) -> Gap? {
 
   // A rise gets the kind in README.md's table.
   spec jumped = after.counter - before.counter - 1
-  spec is_apart = not shares_card(before, after) or after.captured_at - before.captured_at >= 15m
+  spec is_apart = not before.shares_card(after) or after.captured_at - before.captured_at >= 15m
   claim if jumped > 0 {
     result?.kind
       == if jumped >= 100 or (jumped >= 10 and is_apart) {
@@ -125,7 +125,7 @@ fn gap_between(before: Frame, after: Frame, last: LastCounter) -> Gap? {
 
   // Ten frames lost between two cards are never put down to deletions, and nor is a long silence
   // across a fall that may have been a reset.
-  claim if after.counter - before.counter > 10 and not shares_card(before, after) {
+  claim if after.counter - before.counter > 10 and not before.shares_card(after) {
     result is some(gap) and gap.kind == :missing_card
   }
 
@@ -139,19 +139,12 @@ fn gap_between(before: Frame, after: Frame, last: LastCounter) -> Gap? {
   missing = counters.skipped(before.counter, after.counter, last, turn)
   kind = try classify(
     counters.count(missing),
-    shares_card(before, after),
+    before.shares_card(after),
     pause >= long_pause,
     turn is :reset,
   )
 
   Gap { before, after, missing, kind }
-}
-
-// If one card has the frames on both sides, it probably stayed in the camera in between.
-fn shares_card(before: Frame, after: Frame) -> Bool {
-  claim result == any card in before.cards { after.cards.has(card) }
-
-  before.cards.any(card => after.cards.has(card))
 }
 
 table classify(missing: Int, is_one_card: Bool, is_long_pause: Bool, is_reset: Bool) -> Kind? {

@@ -45,6 +45,73 @@ test "the counter keeps the order after the clock is set back" {
   expect counters_of(before[..] + after) == [9_997, 9_998, 9_999, 1, 2, 3, 4, 5]
 }
 
+test "the clock may be set back to before the first frame, even at a rollover" {
+  start = each(1, 5_000, 9_996, 9_997, 9_998, 9_999)
+  counters = List.filled_by(5, i => (start + i - 1) % 9_999 + 1)
+  seconds = [3_600, 3_610, 0, 10, each(20, 3_605, 7_200)]
+  expect counters_of(List.filled_by(5, i => shot("a", counters[i], seconds[i]))) == counters
+}
+
+test "the clock may be set back to before the card went in" {
+  earlier = [shot("a", 1, 0), shot("a", 2, 100), shot("b", 3, 200), shot("b", 4, 300)]
+  last_card = [shot("c", 5, 400), shot("c", 6, 50), shot("c", 7, 250)]
+  expect counters_of(earlier[..] + last_card) == [1, 2, 3, 4, 5, 6, 7]
+}
+
+test "the clock may be set back to long before a rollover" {
+  before = List.filled_by(1_000, i => shot("a", 9_000 + i, 3 * i))
+  after = List.filled_by(500, i => shot("a", 1 + i, 100 + 7 * i))
+  expect counters_of(before + after) == (before + after).map(file => Int(file.counter))
+}
+
+test "the clock may be set back past the first frame more than once" {
+  counters = List.filled_by(24, i => i + 1)
+  files = counters.map(
+    n => shot("a", n, if n == 24 { 0 } else if n >= 13 { 10 * n } else { 130 + 5 * n })
+  )
+  expect counters_of(files) == counters
+}
+
+test "a fall on one card is a reset, unless it comes within ten frames of the earlier ones" {
+  expect counters_of([shot("a", 12, 0), shot("a", 13, 10), shot("a", 1, 60)]) == [12, 13, 1]
+  expect counters_of([shot("a", 11, 0), shot("a", 12, 10), shot("a", 1, 60)]) == [1, 11, 12]
+}
+
+test "a fall on one card is a reset if it goes on to repeat a counter" {
+  first = [shot("a", 2, 0), shot("a", 3, 10)]
+  expect counters_of(first + [shot("a", 1, 60), shot("a", 2, 70)]) == [2, 3, 1, 2]
+}
+
+test "a reset just after a burst, or after frames that were late, is still a reset" {
+  burst = [shot("a", 9_999, 0), shot("a", 1, 0)]
+  expect counters_of(burst + [shot(each("a", "b"), 1, 60)]) == [9_999, 1, 1]
+
+  set_back = [shot("a", 9_999, 30), shot("a", 1, 0)]
+  expect counters_of(set_back + [shot("b", 1, 60)]) == [9_999, 1, 1]
+}
+
+test "a burst through a rollover stays together, though nearly a full turn before it was lost" {
+  burst = [shot("c", 9_998, 9_000), shot("c", 9_999, 9_000), shot("c", 1, 9_000)]
+  expect counters_of([shot("a", 9_999, 0)] + burst) == [9_999, 9_998, 9_999, 1]
+}
+
+test "a camera whose clock has stopped is ordered by its counter" {
+  counters = List.filled_by(6_000, i => i + 1)
+  expect counters_of(counters.map(counter => shot("a", counter, 0))) == counters
+}
+
+test "a mirror of part of a card gives each frame once, though it was read in another time zone" {
+  originals = List.filled_by(4, i => shot("a", 5 + i, 60 * i))
+  shift = each(-1h, 1h)
+  copies = originals[2..].map(file => Sighting {
+    ..file,
+    card: "b",
+    captured_at: file.captured_at + shift,
+  })
+
+  expect counters_of(originals + copies) == [5, 6, 7, 8]
+}
+
 test "no file is left out, whatever its counter and time" (files: List<(Bool, Counter, i8)>) {
   sightings = files.map(((is_a, counter, second)) => {
     shot(if is_a { "a" } else { "b" }, counter % 10_000, second)

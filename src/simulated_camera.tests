@@ -14,9 +14,11 @@ pub type Event =
   | swap_card_and_lose(lost: Slots)
   | switch_mirroring
   | set_format(Format)
+  | set_clock_back(seconds: Setback)
 
 pub type Pace = Int where 0 <= it <= 3
 pub type Spacing = Int where 2 <= it <= 9
+pub type Setback = Int where 1 <= it <= 7_200
 pub type Minutes = Int where 1 <= it <= 20
 
 // The camera has two slots, and the second is for a mirror.
@@ -29,7 +31,7 @@ pub type Format = jpeg | raw_and_jpeg | raw_then_jpeg
 pub data File { card: Text, kind: Text, second: Int }
 
 // One press of the shutter. `files` are those that reach the service.
-pub data Press { counter: Counter, resets_before: Int, files: List<File> }
+pub data Press { counter: Counter, resets_before: Int, setbacks_before: Int, files: List<File> }
 
 pub type Camera {
   pub readonly last: LastCounter,
@@ -37,6 +39,7 @@ pub type Camera {
   first: Counter,  // what it rolls over to
   counter: Counter,
   resets: Int = 0,
+  setbacks: Int = 0,
   second: Int = 0,
   card: Int = 0,
   mirror: Int = 0,
@@ -86,6 +89,10 @@ pub fn Camera.apply(edit self, event: Event) {
     }
     :switch_mirroring => @is_mirroring = not @is_mirroring
     :set_format(format) => @format = format
+    :set_clock_back(seconds) => {
+      @second -= seconds
+      @setbacks += 1
+    }
   }
 }
 
@@ -96,7 +103,12 @@ fn Camera.swap_cards(edit self) {
 
 fn Camera.press(edit self, take files: List<File>) {
   @counter = if @counter == @last { @first } else { @counter + 1 }
-  @presses.push(Press { counter: @counter, resets_before: @resets, files })
+  @presses.push(Press {
+    counter: @counter,
+    resets_before: @resets,
+    setbacks_before: @setbacks,
+    files,
+  })
 }
 
 fn Camera.cards_in(self, slots: Slots) -> List<Text> {

@@ -159,17 +159,49 @@ fn skips_half_a_turn(day: simulated_camera.Camera) -> Bool {
   false
 }
 
-fn by_time(frames: [Frame]) -> List<Frame> {
-  frames.sorted_by(frame => (frame.captured_at, frame.counter))
+// Whether the listings show each time that the clock was set back, as README.md says they must.
+fn shows_setbacks(day: simulated_camera.Camera) -> Bool {
+  half_turn = assumed_last(day) / 2
+  var found = List<(Int, Press, Frame)>()
+  for at, press in day.presses { found.push((at, press, press.frame() else continue)) }
+  for i in 1..found.size {
+    ((before_at, before, before_frame), (after_at, after, after_frame)) = (found[i - 1], found[i])
+    if before.setbacks_before == after.setbacks_before { continue }
+
+    // The clock went back to just after `from`, and has caught up after `to`.
+    latest = found[..i].map(one => one.2.captured_at).max() else panic("it has a frame")
+    earliest = found[i..].map(one => one.2.captured_at).min() else panic("it has a frame")
+    overlap = found[..i].find_where(one => one.2.captured_at >= earliest - 2s) else continue
+    from = found[max(overlap - 1, 0)]
+    to = found[i..].last_where(one => one.2.captured_at <= latest + 2s) else continue
+
+    if from.1.resets_before != to.1.resets_before or to.0 - from.0 >= half_turn { return false }
+    if after_at - before_at > 10 { return false }
+    if not before_frame.cards.any(card => after_frame.cards.has(card)) { return false }
+  }
+
+  true
+}
+
+fn by_counter(frames: [Frame]) -> List<Frame> {
+  frames.sorted_by(frame => (frame.counter, frame.captured_at))
+}
+
+// Whether two frames share a counter and a time, which by NOTES.md makes them one.
+fn has_twins(frames: [Frame]) -> Bool {
+  all = by_counter(frames)
+  numbers(1, all.size - 1).any(i => {
+    all[i].counter == all[i - 1].counter and all[i].captured_at - all[i - 1].captured_at <= 2s
+  })
 }
 
 fn expect_surveyed(day: simulated_camera.Camera, seed: u64) {
   (outcome, as_shot) = (outcome_of(day, seed), day.presses.filter_map(press => press.frame()))
-  expect by_time(outcome.frames) == by_time(as_shot)
   expect outcome == plain_outcome(outcome.frames, assumed_last(day))
+  if not has_twins(as_shot) { expect by_counter(outcome.frames) == by_counter(as_shot) }
 
   // Listings that fit two different days can't have one right order.
-  if skips_half_a_turn(day) { return }
+  if skips_half_a_turn(day) or not shows_setbacks(day) { return }
   expect outcome.frames == as_shot
   expect_no_harm(day, outcome)
 }
@@ -180,4 +212,8 @@ test "a day's shooting is put back as it was shot, with its gaps and its held ca
   seed: u64,
 ) {
   expect_surveyed(shoot_day(model, events), seed)
+
+  // Most setbacks would cross a reset, which hides them, so try the day without each.
+  expect_surveyed(shoot_day(model, events.filter(event => event is not :set_clock_back(_))), seed)
+  expect_surveyed(shoot_day(model, events.filter(event => event is not :swap_card_and_reset)), seed)
 }

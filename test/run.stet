@@ -34,8 +34,9 @@ fn list_card(api: web.Client, wedding: Str, listing: Listing) -> Text {
   api.post_json<Made>("/weddings/{wedding}/cards", json.encode(listing)).id
 }
 
-// Lists 200,000 files with the longest names, and with a gap after nearly every one.
-fn try_largest_wedding(api: web.Client, card_count: Int, camera_count: Int) {
+// Lists 200,000 files with the longest names, and with a gap after nearly every one. The counter
+// moves by `step`, and one that keeps falling is the most work to put in order.
+fn try_largest_wedding(api: web.Client, card_count: Int, camera_count: Int, step: Int) {
   (wedding, files_each) = (new_wedding(api), 200_000 / card_count)
   var began = Clock.monotonic()
   for card in 0..card_count {
@@ -44,7 +45,7 @@ fn try_largest_wedding(api: web.Client, card_count: Int, camera_count: Int) {
       shot = Shot {
         camera: (n % camera_count).zero_pad(200),
         captured_at: Moment.epoch() + n * 1s,
-        counter: 2 * n % 9_999 + 1,
+        counter: (step * n).floor_mod(9_999) + 1,
       }
 
       File { name: n.zero_pad(255), length: 256 << 30, sha256: n.zero_pad(64), shot }
@@ -99,7 +100,8 @@ fn main() {
     panic("the file came back changed")
   }
 
-  try_largest_wedding(api, card_count: 4, camera_count: 1)
-  try_largest_wedding(api, card_count: 1_000, camera_count: 200_000)
+  try_largest_wedding(api, card_count: 4, camera_count: 1, step: 2)
+  try_largest_wedding(api, card_count: 4, camera_count: 1, step: -2)
+  try_largest_wedding(api, card_count: 1_000, camera_count: 200_000, step: 2)
   if exec.stop(server, :term, 30s) is not :exited(0) { panic("the server didn't stop cleanly") }
 }
