@@ -78,6 +78,7 @@ spec fn comes_before(a: Int, b: Int, first: Int) -> Bool {
 }
 
 fn gap_between(before: Frame, after: Frame, last: LastCounter) -> Gap? {
+  spec is_long_apart = (after.captured_at - before.captured_at).abs() >= 15m
   claim if is_ordinary_rollover(before, after, last) { result is none }
   claim if after.counter == before.counter + 1 { result is none }
   claim if result is some(gap) { gap.before == before and gap.after == after }
@@ -106,14 +107,12 @@ fn gap_between(before: Frame, after: Frame, last: LastCounter) -> Gap? {
 
   // A gap that names no frames is a reset in a long pause.
   claim if result is some(gap) and gap.missing.is_empty() {
-    gap.kind == :reset_after_pause
-      and after.counter <= before.counter
-      and after.captured_at - before.captured_at >= 15m
+    gap.kind == :reset_after_pause and after.counter <= before.counter and is_long_apart
   }
 
   // A rise gets the kind in README.md's table.
   spec jumped = after.counter - before.counter - 1
-  spec is_apart = not before.shares_card(after) or after.captured_at - before.captured_at >= 15m
+  spec is_apart = not before.shares_card(after) or is_long_apart
   claim if jumped > 0 {
     result?.kind
       == if jumped >= 100 or (jumped >= 10 and is_apart) {
@@ -129,8 +128,7 @@ fn gap_between(before: Frame, after: Frame, last: LastCounter) -> Gap? {
     result is some(gap) and gap.kind == :missing_card
   }
 
-  claim if after.counter <= before.counter <= last - 10
-      and after.captured_at - before.captured_at >= 15m {
+  claim if after.counter <= before.counter <= last - 10 and is_long_apart {
     result is some(gap) and gap.kind.suggests_card
   }
 
@@ -140,7 +138,7 @@ fn gap_between(before: Frame, after: Frame, last: LastCounter) -> Gap? {
   kind = try classify(
     counters.count(missing),
     before.shares_card(after),
-    pause >= long_pause,
+    pause.abs() >= long_pause,  // A clock that was set back can hide a pause as long.
     turn is :reset,
   )
 

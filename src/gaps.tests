@@ -41,6 +41,14 @@ test "a reset is a gap only if frames or time are missing" {
   expect gap(4_312, 801, "b", 1h)?.missing == [Span { first: 1, last: 800 }]
 }
 
+test "frames are 15 minutes apart even if the clock was set back between them" {
+  expect gap(100, 111, "a", -899s)?.kind == :deletions
+  expect gap(100, 111, "a", -15m)?.kind == :missing_card
+
+  // By the clock there was no time to roll over, but 999 frames may be missing.
+  expect gap(9_000, 1, "a", -1h)?.kind == :reset_after_pause
+}
+
 test "a mirrored card that has both sides shows that no card was swapped in" {
   before = Frame { counter: 100, captured_at: Moment.epoch(), cards: ["a", "mirror"] }
   after = Frame { counter: 120, captured_at: Moment.epoch() + 1m, cards: ["b", "mirror"] }

@@ -93,7 +93,7 @@ fn plain_gap(before: Frame, after: Frame, last: Int) -> Listed? {
   }
 
   is_swap = not Set.of(before.cards).has_any(Set.of(after.cards))
-  is_long = seconds >= 900
+  is_long = seconds.abs() >= 900
   kind: gaps.Kind = if named.size >= 100 or (named.size >= 10 and (is_swap or is_long)) {
     :missing_card
   } else if is_reset and is_long {
