@@ -23,6 +23,27 @@ pub const time_tolerance = 2s
 
 // `last` has to be at least as high as every counter.
 pub fn reconstruct(take sightings: List<Sighting>, last: LastCounter) -> List<Frame> {
+  // No file is left out, and no frame is made up or counted twice.
+  claim every file in old sightings {
+    any frame in result { frame.counter == file.counter and frame.cards.has(file.card) }
+  }
+
+  claim every frame in result { is_on_its_cards(frame, old sightings) }
+  claim has_no_repeats(result)
+
+  // A mirror's copy of a file is in the same frame as the original.
+  claim every file in old sightings {
+    every mirrored in old sightings {
+      if is_copy(file, mirrored) {
+        any frame in result {
+          frame.counter == file.counter
+            and frame.cards.has(file.card)
+            and frame.cards.has(mirrored.card)
+        }
+      }
+    }
+  }
+
   align_copies(edit sightings)
   sightings.sort_by(sighting => (sighting.captured_at, sighting.counter))
   var frames = merge_files(sightings)
@@ -30,8 +51,47 @@ pub fn reconstruct(take sightings: List<Sighting>, last: LastCounter) -> List<Fr
   in_shooting_order(frames, last)
 }
 
+spec fn is_copy(a: Sighting, b: Sighting) -> Bool {
+  a.counter == b.counter and a.sha256 == b.sha256
+}
+
+spec fn has_file(frame: Frame, file: Sighting) -> Bool {
+  frame.counter == file.counter
+    and frame.cards.has(file.card)
+    and 0s <= file.captured_at - frame.captured_at <= 2s
+}
+
+spec fn is_on_its_cards(frame: Frame, files: [Sighting]) -> Bool {
+  frame.cards.size > 0 and every card in frame.cards {
+    any file in files { file.counter == frame.counter and file.card == card }
+  }
+}
+
+spec fn has_no_repeats(frames: [Frame]) -> Bool {
+  every j in 0..frames.size {
+    every i in 0..j {
+      frames[i].counter != frames[j].counter
+        or (frames[i].captured_at - frames[j].captured_at).abs() > 2s
+    }
+  }
+}
+
 // Gives the copies of a file one time, in case their cards were read in different time zones.
 fn align_copies(edit sightings: List<Sighting>) {
+  claim sightings.size == (old sightings).size
+  claim every i in 0..sightings.size {
+    sightings[i].counter == (old sightings)[i].counter
+      and sightings[i].card == (old sightings)[i].card
+  }
+
+  claim every i in 0..sightings.size {
+    every j in 0..sightings.size {
+      if is_copy((old sightings)[i], (old sightings)[j]) {
+        sightings[i].captured_at == sightings[j].captured_at
+      }
+    }
+  }
+
   var earliest = Map<(Counter, Text), Moment>()
   for sighting in sightings {
     edit time = earliest.get_or_insert((sighting.counter, sighting.sha256), sighting.captured_at)
@@ -44,10 +104,37 @@ fn align_copies(edit sightings: List<Sighting>) {
   }
 }
 
-// `sightings` has to be in the order of their times, and so is the result.
+// The result is in the order of its times.
 fn merge_files(sightings: [Sighting]) -> List<Frame> {
+  proved require every j in 0..sightings.size {
+    every i in 0..j { sightings[i].captured_at <= sightings[j].captured_at }
+  }
+
+  claim every file in sightings {
+    any frame in result { has_file(frame, file) }
+  }
+
+  claim every frame in result { is_on_its_cards(frame, sightings) }
+  claim has_no_repeats(result)
+
   var frames = List<Frame>(), latest = Map<Counter, Size>()
-  for sighting in sightings {
+  for done, sighting in sightings {
+    invariant every counter, at in latest { at < frames.size and frames[at].counter == counter }
+    invariant every frame in frames {
+      latest.get(frame.counter) is some(at) and frame.captured_at <= frames[at].captured_at
+    }
+
+    invariant every file in sightings[..done] {
+      any frame in frames { has_file(frame, file) }
+    }
+
+    invariant every frame in frames { is_on_its_cards(frame, sightings) }
+    invariant every frame in frames {
+      done > 0 and frame.captured_at <= sightings[done - 1].captured_at
+    }
+
+    invariant has_no_repeats(frames)
+
     Sighting { card, counter, captured_at, .. } = sighting
     if latest.get(counter) is some(at) and captured_at - frames[at].captured_at <= time_tolerance {
       frames[at].cards.push_unique(card)
@@ -62,6 +149,8 @@ fn merge_files(sightings: [Sighting]) -> List<Frame> {
 
 // Within one instant, puts the frames from before a rollover ahead of those that follow it.
 fn order_bursts(edit frames: List<Frame>, last: LastCounter) {
+  claim is_permutation(frames, old frames)
+
   var first_counters = Map<Moment, Counter>()
   for i in 1..frames.size {
     (before, after) = (frames[i - 1], frames[i])
@@ -76,12 +165,26 @@ fn order_bursts(edit frames: List<Frame>, last: LastCounter) {
 }
 
 fn in_shooting_order(take frames: List<Frame>, last: LastCounter) -> List<Frame> {
+  claim is_permutation(result, old frames)
+
   places = runs.places(frames, last)
   var placed = List<((Int, Int), Frame)>()
-  for at, frame in take frames { placed.push((places[at], frame)) }
+  for at, frame in take frames {
+    invariant placed.map(one => one.1) == (old frames)[..at]
+
+    placed.push((places[at], frame))
+  }
+
   placed.sort_by(one => one.0)
+  spec sorted = placed.map(one => one.1)
+  prove is_permutation(sorted, old frames)
 
   var ordered = List<Frame>()
-  for (_, frame) in take placed { ordered.push(frame) }
+  for at, (_, frame) in take placed {
+    invariant ordered == sorted[..at]
+
+    ordered.push(frame)
+  }
+
   ordered
 }
