@@ -5,18 +5,20 @@ import ./state { Card, ListedFile, State }
 import ./survey { Finding }
 import ./uploads
 
-// What the crew are told about a card.
-pub data CardReport is Json {
-  id: Text,
-  label: Text,
-  listed_by: Text,
-  listed_at: Moment,
-  files: Int,
-  files_to_upload: Int,
-  waiting_for_lead: Bool,
-  withdrawn: Bool,
-  safe_to_erase: Bool,
+// What the crew are told about a card. No other module can write one, or change it.
+pub type CardReport {
+  pub readonly id: Text,
+  pub readonly label: Text,
+  pub readonly listed_by: Text,
+  pub readonly listed_at: Moment,
+  pub readonly files: Int,
+  pub readonly files_to_upload: Int,
+  pub readonly waiting_for_lead: Bool,
+  pub readonly withdrawn: Bool,
+  pub readonly safe_to_erase: Bool,
 }
+
+pub CardReport is Json
 
 spec fn is_stored(state: State, viewer: Viewer, listed: ListedFile) -> Bool {
   state.files.row(viewer.key(listed.sha256)) is some(row)
@@ -25,8 +27,13 @@ spec fn is_stored(state: State, viewer: Viewer, listed: ListedFile) -> Bool {
     and file.sha256 == listed.sha256
 }
 
-// `held` is from `held_labels`.
 pub fn report(state: State, viewer: Viewer, id: Str, card: Card, held: Set<Text>) -> CardReport {
+  // No route can report on one card by another's listing, or leave out a gap.
+  proved require state.cards.row(viewer.key(id)) is some(row)
+    and viewer.sees(row) is some(stored)
+    and identical(stored, card)
+  proved require held == held_labels(survey.findings(state, viewer))
+
   spec is_all_stored = every listed in card.files { is_stored(state, viewer, listed) }
   spec is_current = state.withdrawals.row(viewer.key(id)) is none
   claim result.id == id and result.label == card.label
