@@ -21,6 +21,7 @@ test "mirrored cards give each frame once, though their times differ a little" {
 
 test "a mirror that rounds its times down, and lacks the first frame, gives each frame once" {
   expect counters_of([shot("raw", 31, 7), shot("raw", 32, 7), shot("jpeg", 32, 6)]) == [31, 32]
+  expect counters_of([shot("jpeg", 30, 0), shot("raw", 31, 7), shot("jpeg", 32, 6)]) == [30, 31, 32]
 }
 
 test "mirrored cards that were read in different time zones give each frame once" {
@@ -65,11 +66,35 @@ test "the clock may be set back to long before a rollover" {
 }
 
 test "the clock may be set back past the first frame more than once" {
-  counters = List.filled_by(24, i => i + 1)
-  files = counters.map(
-    n => shot("a", n, if n == 24 { 0 } else if n >= 13 { 10 * n } else { 130 + 5 * n })
-  )
-  expect counters_of(files) == counters
+  // Each group of frames is too far below the one that the clock puts before it.
+  starts = [24, 13, 2, 1, 14, 3]
+  ends = [24, 13, 2, 1, 23, 12]
+  var files = List<Sighting>()
+  for i, start in starts {
+    for counter in start..=ends[i] { files.push(shot("a", counter, 10 * files.size)) }
+  }
+
+  expect counters_of(files) == List.filled_by(24, i => i + 1)
+}
+
+test "counter 0 is a place in the order only on a camera that uses it" {
+  expect counters_of([shot("a", 9_999, 60), shot("a", 0, 0), shot("a", 1, 10)]) == [9_999, 0, 1]
+
+  // Nine frames are missing.
+  expect counters_of([shot("a", 9_999, 60), shot("a", 10, 0)]) == [9_999, 10]
+}
+
+test "a counter that comes again is a reset, however soon" {
+  expect counters_of([shot("a", 1, 0), shot("a", 2, 10), shot("b", 1, 11)]) == [1, 2, 1]
+
+  set_back = [shot("c", 4, 200), shot("c", 5, 160)]
+  expect counters_of([shot("a", 50, 0), shot("b", 5, 100)] + set_back) == [50, 5, 4, 5]
+}
+
+test "a fresh card whose counter goes on from a rounded time isn't a reset" {
+  first = [shot("a", 146, 155), shot("a", 147, 205), shot("a", 148, 204)]
+  second = [shot("b", 150, 235), shot("b", 158, 235), shot("b", 159, 152)]
+  expect counters_of(first[..] + second) == [146, 147, 148, 150, 158, 159]
 }
 
 test "a fall on one card is a reset, unless it comes within ten frames of the earlier ones" {
