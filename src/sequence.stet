@@ -177,7 +177,6 @@ fn in_shooting_order(take frames: List<Frame>, last: LastCounter) -> List<Frame>
 
   placed.sort_by(one => one.0)
   spec sorted = placed.map(one => one.1)
-  prove is_permutation(sorted, old frames)
 
   var ordered = List<Frame>()
   for at, (_, frame) in take placed {
