@@ -8,6 +8,9 @@
 - **When may pictures be deleted?** The spec doesn't say, and the service may have the only copy. So
   nothing deletes a file, a wedding or an account, and the disk only fills.
 - **How large is a missing card?** The spec gives no numbers. The ones in README.md are guesses.
+- **Should the lead be able to say that a clock was changed?** A clock that goes back past a reset,
+  or between two cards, can look just like a missing card. For now the times are believed, so the
+  lead may have a false gap to settle.
 
 ## Rules that must always hold
 1. Nobody is told to erase a card unless every file on its listing is stored, with the listed length
@@ -36,6 +39,10 @@
   ignored once a listing goes past it.
 - A counter that falls has rolled over if it was in the upper half of its range, and the rest could
   have been shot in the time, at 200 frames and then one a second. Otherwise it was reset.
+- Frames whose counter falls were only late by the clock if a card from before the fall is still in
+  use, they repeat no counter, and fewer than ten frames separate them from the earlier ones. A fall
+  within 2 seconds only has to repeat no counter.
+- Two frames are 15 minutes apart whichever has the later time.
 - Counter 0 is never reported as missing.
 - A gap whose ends, size or kind change is a new gap, with no review.
 - A lead adds people without asking them, and stays the lead for good. Someone who isn't on the crew

@@ -73,24 +73,43 @@ of any gap marked `searching`. A later card can reveal a gap, so list every card
 
 Counters can't reveal a camera's missing first or last card, so check the first and last frames in
 `GET /cameras`. Nor can they reveal a missing card whose frames are all on a mirror, even if that
-has only JPEGs. A clock that was set back to before the camera's first frame or last reset can make
-false gaps.
+has only JPEGs.
+
+A clock that was set back is followed if one card has the frames on both sides of the change, with
+fewer than ten missing between them. It mustn't go back past a reset, or over half of the counter's
+range. Otherwise the same listings can fit two different days, and the gaps may be wrong. So may
+they if one card has frames on both sides of half a range of missing ones.
 
 ## What's proved, and what isn't
 Proved, taking the library's store and sign-in on trust:
-- A card's report says that it's safe only if every listed file has a stored file of that length and
-  checksum. It does say so then, unless the card is withdrawn or held. The held cards are exactly
-  those beside the gaps described above.
+- A card's report says that it's safe only if every file on its stored listing has a stored file of
+  that length and checksum. It does say so then, unless the card is withdrawn or held. Of the gaps
+  that were found, the held cards are exactly those described above, on every route.
 - No route removes or replaces a stored file or a listing.
-- Given a camera's frames in order and its last counter, a step from that counter to 0 or 1 is never
-  a gap, and every counter that a rise jumps over, or that lies from 1 up to where a fall lands, is
-  reported. Ten frames missing in a rise between two cards are a `missing_card`.
+- Merging a camera's files into frames leaves no file out, and puts no frame on a card that has no
+  file with its counter. A mirror's copy of a file is in the same frame as the original, and no two
+  frames have one counter within two seconds. This says nothing of their order.
+- Given a camera's frames in order and its last counter:
+  - A step from that counter to 0 or 1 is never a gap.
+  - Every counter that a rise jumps over is reported, as a gap of the kind in the table. So is every
+    counter from 1 up to where a fall lands, and the rest of the range if 200 or fewer were left.
+  - A gap lies between two neighboring frames, and names only counters between them. If the counter
+    is never reset and makes less than a full turn, no gap names a counter that's on any card.
 - Listings, files and reviews are read only for the wedding's crew. Only its photographers and lead
-  add cards and files, and only its lead changes its crew, cameras, withdrawals and reviews.
+  add cards and files, and only its lead changes its crew, cameras, withdrawals and reviews. The
+  check of a caller's role lets in exactly the roles that may take the action that it's asked about.
 
-Only tested: putting frames in order and merging mirrored cards, which is compared with a simulated
-camera; the other thresholds for gaps; that the routes pass the right cards, gaps and reviews to the
-proved code; what assistants may read; and that uploads survive crashes and disk faults.
+Only tested:
+- The order of the frames, the kind of gap at a fall, and finding a wedding's files and reviews. A
+  simulated camera that mirrors, writes RAW and JPEG, deletes, resets, loses cards and sets its clock
+  back is followed from its listings to the gaps and the held cards. So that a rollover or a mirror
+  makes no gap from end to end is tested, and not proved.
+- That a gap's id stays the same, so that its saved review is found.
+- That each route asks about the right action, which is what keeps gaps, frames and pictures from
+  assistants. Every route under a wedding is tried in every role.
+- That no reply tells an assistant which frames are missing or how a gap was settled, or tells
+  another crew of a wedding's files or reviews. How long a reply takes isn't hidden.
+- That uploads survive crashes and disk faults.
 
 Checked at run time: an upload's length and checksum, as it arrives, and the limits in NOTES.md.
 Stored files aren't hashed again later, so back up `DATA`.
