@@ -83,8 +83,8 @@ they if one card has frames on both sides of half a range of missing ones.
 ## What's proved, and what isn't
 Proved, taking the library's store and sign-in on trust:
 - A card's report says that it's safe only if every file on its stored listing has a stored file of
-  that length and checksum. It does say so then, unless the card is withdrawn or held. Of the gaps
-  that were found, the held cards are exactly those described above, on every route.
+  that length and checksum. It does say so then, unless the card is withdrawn or held. On every route,
+  the held cards are exactly those described above, beside the gaps that were found.
 - No route removes or replaces a stored file or a listing.
 - Merging a camera's files into frames leaves no file out, and puts no frame on a card that has no
   file with its counter. A mirror's copy of a file is in the same frame as the original, and no two
@@ -101,9 +101,9 @@ Proved, taking the library's store and sign-in on trust:
 
 Only tested:
 - The order of the frames, the kind of gap at a fall, and finding a wedding's files and reviews. A
-  simulated camera that mirrors, writes RAW and JPEG, deletes, resets, loses cards and sets its clock
-  back is followed from its listings to the gaps and the held cards. So that a rollover or a mirror
-  makes no gap from end to end is tested, and not proved.
+  simulated camera that mirrors, writes RAW and JPEG, deletes, resets, loses cards and sets its
+  clock back is followed from its listings to the gaps and the held cards. That's what shows, from
+  end to end, that a rollover or a mirror makes no gap.
 - That a gap's id stays the same, so that its saved review is found.
 - That each route asks about the right action, which is what keeps gaps, frames and pictures from
   assistants. Every route under a wedding is tried in every role.
