@@ -36,6 +36,24 @@ test "a file that isn't the listed one is refused, and replaces nothing" {
   })
 }
 
+// Removes every uploaded file from the server's disk, as a bad restore might.
+fn lose_uploads() {
+  scenarios.main_host()
+    .edit_disk(disk => disk.files.retain((path, _) => not path.contains("/blobs/")))
+}
+
+test "sending a file again brings back a stored copy that the disk has lost" {
+  with_server(() => {
+    (crew, file) = (new_crew(), picture(1, 0))
+    card = crew.store_card("A1", [file])
+    lose_uploads()
+    expect crew.lead.get("{card}/files/0").status() == 503
+
+    expect crew.upload(card, 0, file.contents).status() == 204
+    expect crew.lead.get("{card}/files/0").body == file.contents
+  })
+}
+
 test "different pictures with the same name are all kept" {
   with_server(() => {
     (crew, vows, cake, dance) = (new_crew(), picture(1, 0), picture(1, 600), picture(1, 900))
