@@ -36,21 +36,69 @@ test "a file that isn't the listed one is refused, and replaces nothing" {
   })
 }
 
-// Removes every uploaded file from the server's disk, as a bad restore might.
-fn lose_uploads() {
-  scenarios.main_host()
-    .edit_disk(disk => disk.files.retain((path, _) => not path.contains("/blobs/")))
+type Damage = lost | cut_short | garbled
+
+// Damages every uploaded file on the server's disk.
+fn damage_uploads(damage: Damage) {
+  scenarios.main_host().edit_disk(disk => {
+    for path in disk.files.keys() {
+      bytes = copy disk.files[path]
+      if not path.contains("/blobs/") or bytes.is_empty() { continue }
+      match damage {
+        :lost => _ = disk.files.swap_remove(path)
+        :cut_short => disk.files[path].truncate(bytes.size / 2)
+        :garbled => disk.files[path] = bytes.map(byte => byte +% 1)
+      }
+    }
+  })
 }
 
 test "sending a file again brings back a stored copy that the disk has lost" {
   with_server(() => {
     (crew, file) = (new_crew(), picture(1, 0))
     card = crew.store_card("A1", [file])
-    lose_uploads()
+    damage_uploads(:lost)
     expect crew.lead.get("{card}/files/0").status() == 503
 
     expect crew.upload(card, 0, file.contents).status() == 204
     expect crew.lead.get("{card}/files/0").body == file.contents
+  })
+}
+
+type Slot = Int where 0 <= it <= 1
+type Step = send(card: Slot, file: Slot) | send_wrong(file: Slot) | damage(Damage) | lose_power
+type Steps = List<Step> where it.size <= 10
+
+test "a file that was accepted can be fetched, whatever happened before it was sent" (
+  steps: Steps,
+) {
+  with_server(() => {
+    (crew, files) = (new_crew(), pictures(1, 2))
+    cards = [crew.store_card("A1", files), crew.list_card("mirror", files)]
+    var is_whole = [true, true]
+    for step in steps {
+      match step {
+        :send(card, number) => {
+          expect crew.upload(cards[card], number, files[number].contents).status() == 204
+          is_whole[number] = true
+        }
+        :send_wrong(number) => expect crew.upload(cards[0], number, "wrong").status() == 422
+        :damage(damage) => {
+          damage_uploads(damage)
+          is_whole = [false, false]
+        }
+        :lose_power => {
+          power_loss()
+          start([])
+        }
+      }
+
+      // A damaged file may be refused, but it's never passed off as the picture.
+      for number, file in files {
+        reply = crew.lead.get("{cards[1]}/files/{number}")
+        if is_whole[number] or reply.status() != 503 { expect reply.body == file.contents }
+      }
+    }
   })
 }
 
