@@ -15,7 +15,7 @@
 ## Rules that must always hold
 1. Nobody is told to erase a card unless every file on its listing is stored, with the listed length
    and checksum.
-2. A picture that has been stored is never lost or replaced, even by another with the same name.
+2. A picture that has been stored is never lost, or replaced by another, even one with the same name.
 3. An ordinary counter rollover is never reported as a gap.
 4. Frames that a camera's counter skipped are reported, and the cards beside a suspected missing
    card wait for the lead.
@@ -30,7 +30,8 @@
 - A wedding's cards need different labels, ignoring case and outer spaces. Frames and gaps name
   cards by label.
 - Camera names ignore ASCII case and outer spaces, and are shown in capitals.
-- A file is stored once for a wedding, so a mirrored card's copies needn't be uploaded.
+- A file is stored once for a wedding, so a mirrored card's copies needn't be uploaded. If it's
+  sent again, the new copy takes the old one's place, and a fetch at that instant may get 503.
 - An upload that's longer than listed gets 413, and any other mismatch gets 422.
 - One camera's files are one frame if they share a counter, and either have the same checksum or
   were captured within 2 seconds.

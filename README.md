@@ -85,7 +85,8 @@ Proved, taking the library's store and sign-in on trust:
 - A card's report says that it's safe only if every file on its stored listing has a stored file of
   that length and checksum. It does say so then, unless the card is withdrawn or held. On every route,
   the held cards are exactly those described above, beside the gaps that were found.
-- No route removes or replaces a stored file or a listing.
+- No route removes or edits a listing, or removes a stored file. Only a copy with the same checksum
+  can take a file's place.
 - Merging a camera's files into frames leaves no file out, and puts no frame on a card that has no
   file with its counter. A mirror's copy of a file is in the same frame as the original, and no two
   frames have one counter within two seconds. This says nothing of their order.
@@ -112,4 +113,5 @@ Only tested:
 - That uploads survive crashes and disk faults.
 
 Checked at run time: an upload's length and checksum, as it arrives, and the limits in NOTES.md.
-Stored files aren't hashed again later, so back up `DATA`.
+If the disk damages a file later, its card is still called safe, so back up `DATA`. Fetching that
+file fails, and sending it again mends it.

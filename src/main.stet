@@ -21,7 +21,11 @@ import ./weddings
 
 // A wedding's rows can only be read for someone on its crew. That takes this claim and the two in
 // access.stet.
-claim never uses private_rows.read_as except [access.viewer_for, access.writer_for]
+claim never uses private_rows.read_as except [
+  access.viewer_for,
+  access.writer_for,
+  state.has_checksum,
+]
 
 fn add_routes(edit router: http.Router<Text>) {
   accounts.add_routes(edit router)

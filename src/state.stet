@@ -76,6 +76,11 @@ pub fn State.role(self, wedding: Str, member: Str) -> Role? {
   @crew.get((wedding, member))
 }
 
+// This looks inside a private row, but tells no more than the row's key does.
+pub fn has_checksum(row: Private<File>, sha256: Str) -> Bool {
+  row.read(private_rows.read_as(row.owner)) is some(file) and file.sha256 == sha256
+}
+
 pub const database = saved_state.Database<State>.new()
 
 // Each wedding has its own quota.
@@ -133,8 +138,11 @@ pub State is saved_state.Stored {
     kept_lead_withdraws = tx.keeps_rule("only the lead withdraws a card, for good", lead_withdraws)
     proved require kept_lead_withdraws
 
-    files_stay = files.all_old_rows(before.files, _ => false)
-    kept_files_stay = tx.keeps_rule("a stored file is never removed or replaced", files_stay)
+    files_stay = files.all_changes(before.files, ((_, sha256), _, new_row) => {
+      new_row is some(row) and has_checksum(row, sha256)
+    })
+
+    kept_files_stay = tx.keeps_rule("a stored file only gives way to an exact copy", files_stay)
     proved require kept_files_stay
 
     photographers_upload = files.all_changes(before.files, ((wedding, _), _, _) => {

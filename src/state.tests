@@ -9,7 +9,7 @@ fn is_allowed(user_id: Str, make_edit: fn(edit State)) -> Bool {
   for role in Role.all { before.crew.insert(("w", role.name), role) }
   before.cards.insert(("w", "c"), card("A1"))
   before.withdrawals.insert(("w", "c"), Private("w", Moment.epoch()))
-  before.files.insert(("w", "f"), file("vows"))
+  store_file(edit before, "vows")
   var after = copy before, tx = saved_state.fake_tx(user_id, Moment.epoch())
   make_edit(edit after)
   saved_state.run_rules(before, after, edit tx)
@@ -21,6 +21,12 @@ fn card(label: Name) -> Private<Card> {
 }
 
 fn file(contents: Str) -> Private<File> { Private("w", attachments.fake_file(contents)) }
+
+fn file_key(contents: Str) -> (Text, Text) { ("w", attachments.fake_file(contents).sha256) }
+
+fn store_file(edit state: State, contents: Str) {
+  state.files.put(file_key(contents), file(contents))
+}
 
 test "a wedding is never removed or replaced" {
   other = Wedding { name: "Max and Noor" }
@@ -64,14 +70,16 @@ test "only the lead withdraws a card, for good" {
   expect not is_allowed(user, state => state.withdrawals.remove(("w", "c")))
 }
 
-test "a stored file is never removed or replaced" {
-  expect not is_allowed("lead", state => state.files.put(("w", "f"), file("cake")))
-  expect not is_allowed("lead", state => state.files.remove(("w", "f")))
+test "a stored file only gives way to an exact copy" {
+  expect is_allowed("lead", state => store_file(edit state, "vows"))
+  expect not is_allowed("lead", state => state.files.put(file_key("vows"), file("cake")))
+  expect not is_allowed("lead", state => state.files.put(file_key("kiss"), file("cake")))
+  expect not is_allowed("lead", state => state.files.remove(file_key("vows")))
 }
 
 test "only photographers upload" {
   user = each("lead", "photographer", "assistant", "stranger")
-  allowed = is_allowed(user, state => state.files.put(("w", "g"), file("cake")))
+  allowed = is_allowed(user, state => store_file(edit state, "cake"))
   expect allowed == (user is "lead" | "photographer")
 }
 

@@ -66,8 +66,8 @@ fn upload(
         )
       }
 
-      key = viewer.key(file.sha256)
-      if not state.files.has(key) { state.files.insert(key, Private(wedding, file)) }
+      // This takes the place of any earlier copy, which the disk may have damaged since.
+      state.files.put(viewer.key(file.sha256), Private(wedding, file))
       http.empty(204)
     },
   )

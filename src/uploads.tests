@@ -102,6 +102,19 @@ test "a file that was accepted can be fetched, whatever happened before it was s
   })
 }
 
+// This runs many times, with a crash, a power loss or a disk fault at each write in turn.
+test "whatever fails while a file is sent again, one copy of it is left" {
+  with_server(() => {
+    (crew, file) = (new_crew(), picture(1, 0))
+    card = crew.store_card("A1", [file])
+    _ = simulate(() => crew.upload(card, 0, file.contents))
+
+    power_loss()
+    start([])
+    expect crew.lead.get("{card}/files/0").body == file.contents
+  })
+}
+
 test "different pictures with the same name are all kept" {
   with_server(() => {
     (crew, vows, cake, dance) = (new_crew(), picture(1, 0), picture(1, 600), picture(1, 900))
