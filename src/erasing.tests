@@ -103,6 +103,16 @@ test "deletions hold a card back only while the lead is searching for them" {
   })
 }
 
+test "a search still holds its card after one of its frames has turned up" {
+  with_server(() => {
+    crew = new_crew()
+    card = crew.store_card("A1", [picture(1, 0), picture(50, 60)])
+    crew.review_first_gap("searching")
+    _ = crew.list_card("mirror", [picture(1, 0), picture(2, 1), picture(50, 60)])
+    expect not crew.is_safe(card)
+  })
+}
+
 test "no review makes a card safe while one of its files isn't stored" {
   with_server(() => {
     crew = new_crew()
