@@ -2,7 +2,7 @@ import codec
 import sha256
 import tasks
 import server/scenarios
-import ./helpers { listing, new_crew, picture, pictures, with_server }
+import ./helpers { Picture, listing, new_crew, picture, pictures, with_server }
 
 with scenarios
 
@@ -148,5 +148,71 @@ test "whatever fails, a card that was called safe can be fetched in full" {
     }
 
     expect crew.is_safe(card)
+  })
+}
+
+// How another card's times compare with those of the first.
+type Times = same | rounded | other_zone
+
+type Change =
+  | list(has_frame: [Bool; 6], times: Times)
+  | withdraw_newest
+  | list_first_again
+  | set_last_counter
+
+type Changes = List<Change> where it.size <= 8
+data Later { path: Text, counters: List<Int>, times: Times }
+
+fn frame_at(counter: Int, times: Times) -> Picture {
+  shift = match times {
+    :same => 0
+    :rounded => -1
+    :other_zone => -3_600
+  }
+
+  Picture { ..picture(counter, 10 * counter + 1 + shift), contents: "frame {counter}" }
+}
+
+test "a search holds its card until every frame is found or the lead ends it" (changes: Changes) {
+  with_server(() => {
+    (crew, ends) = (new_crew(), [frame_at(1, :same), frame_at(6, :same)])
+    var card = crew.store_card("A1", ends), later = List<Later>()
+    id = crew.gaps().text_at("gaps.0.id")
+    crew.review_first_gap("searching")
+
+    for at, change in changes {
+      match change {
+        :list(has_frame, times) => {
+          counters = [1, 2, 3, 4, 5, 6].filter(counter => has_frame[counter - 1])
+          if counters.is_empty() { continue }
+          path = crew.list_card("{at}", counters.map(counter => frame_at(counter, times)))
+          later.push(Later { path, counters, times })
+        }
+        :withdraw_newest => if later.pop() is some(newest) {
+          expect crew.lead.post("{newest.path}/withdraw", "").status() == 204
+        }
+        :list_first_again => {
+          expect crew.lead.post("{card}/withdraw", "").status() == 204
+          card = crew.list_card("A1", ends)
+        }
+        :set_last_counter => {
+          expect crew.lead.put("{crew.path}/cameras/R5-001", `{"last_counter":999}`).status() == 204
+        }
+      }
+
+      // A card from another time zone may leave the lead to end the search.
+      is_found = [2, 3, 4, 5].all(counter => later.any(one => one.counters.has(counter)))
+      if is_found and later.any(one => one.times is :other_zone) { continue }
+      expect crew.is_safe(card) == is_found
+      expect crew.gaps("?open=true").contains(id) == not is_found
+    }
+
+    // Whatever has become of its gap, the lead can end it.
+    if crew.gaps().contains(id) {
+      expect crew.lead.put("{crew.path}/gaps/{id}/review", `{"verdict":"lost"}`).status() == 200
+    }
+
+    expect not crew.gaps("?open=true").contains(id)
+    if not later.any(one => one.times is :other_zone) { expect crew.is_safe(card) }
   })
 }
