@@ -20,7 +20,8 @@
 4. Frames that a camera's counter skipped are reported, and the cards beside a suspected missing
    card wait for the lead.
 5. A mirrored card doesn't count its frames twice, or make a gap.
-6. Only a wedding's crew can see or change anything of it, and only its lead can review a gap.
+6. The cards that the lead is searching stay held until the lead says so, or the frames are found.
+7. Only a wedding's crew can see or change anything of it, and only its lead can review a gap.
 
 ## Other rules
 - A listing has 1 to 50,000 files. An empty one is refused, since an unreadable card looks empty.
@@ -45,6 +46,8 @@
   within 2 seconds only has to repeat no counter.
 - Two frames are 15 minutes apart whichever has the later time.
 - Counter 0 is never reported as missing.
-- A gap whose ends, size or kind change is a new gap, with no review.
+- A gap whose ends, size or kind change is a new gap, with no review. Settling it doesn't end a
+  search of the old one. A search that was saved before gaps could be `outdated` ends when its gap
+  changes, unless the lead marks it again.
 - A lead adds people without asking them, and stays the lead for good. Someone who isn't on the crew
   gets 404.

@@ -71,6 +71,9 @@ A card is safe to erase once all of its files are stored, unless it's withdrawn 
 lead. It waits while it has a frame on either side of an unreviewed gap of the first two kinds, or
 of any gap marked `searching`. A later card can reveal a gap, so list every card before erasing any.
 
+A search lasts until the lead settles it, or all of its frames are found. If its gap changes before
+then, the old one is listed last, as `outdated`, and still holds its cards.
+
 Counters can't reveal a camera's missing first or last card, so check the first and last frames in
 `GET /cameras`. Nor can they reveal a missing card whose frames are all on a mirror, even if that
 has only JPEGs.

@@ -9,7 +9,7 @@ import ./counters { Span }
 import ./gaps { Kind }
 import ./paging { PageSize }
 import ./sequence { Frame }
-import ./state { database, Note, Review, Verdict }
+import ./state { database, Note, Review, Subject, Verdict }
 import ./survey { Finding }
 
 pub fn add_routes(edit router: http.Router<Text>) {
@@ -32,6 +32,7 @@ data GapView {
   before: Frame,
   after: Frame,
   review: ReviewView?,
+  outdated: Bool,
 }
 
 fn view(finding: Finding) -> GapView {
@@ -44,6 +45,7 @@ fn view(finding: Finding) -> GapView {
     before: finding.gap.before,
     after: finding.gap.after,
     review: finding.review.map(saved => review_view(saved)),
+    outdated: finding.is_outdated,
   }
 }
 
@@ -80,16 +82,17 @@ fn review(
   gap: Str,
   new: NewReview,
 ) -> Response {
-  // A survey is too slow to make other writers wait for. If a new card changes the gap before the
-  // review is saved, the gap gets another id, so the review applies to nothing.
-  database.read(request, state => {
+  // A survey is too slow to make other writers wait for. A card that's listed before the review is
+  // saved has the same effect as one that's listed just after.
+  subject = database.read(request, state => {
     findings = survey.findings(state, access.viewer_for(state, caller, wedding, :manage))
-    if not findings.any(finding => finding.id == gap) { fail error.not_found() }
+    found = error.found(findings.first_where(finding => finding.id == gap))
+    Subject { camera: found.camera, gap: found.gap }
   })
 
   database.write(request, caller, (state, tx) => {
     viewer = access.writer_for(state, tx, wedding, :manage)
-    saved = Review { verdict: new.verdict, note: new.note, reviewed_at: tx.now }
+    saved = Review { verdict: new.verdict, note: new.note, reviewed_at: tx.now, subject }
     state.reviews.put(viewer.key(gap), Private(wedding, saved))
     http.json_of(200, review_view(saved))
   })

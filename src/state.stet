@@ -5,6 +5,7 @@ import server/private_rows { Private }
 import server/saved_state { Tx }
 import server/store
 import ./counters { Counter, LastCounter }
+import ./gaps { Gap }
 
 pub type Name = Text where not it.is_blank() and it.size <= 200, "must be 1 to 200 bytes of text"
 
@@ -43,7 +44,10 @@ pub data Card { label: Name, listed_by: Text, listed_at: Moment, files: Frozen<L
 // What the lead makes of a gap. Every verdict but `searching` settles it.
 pub type Verdict = searching | deleted | lost | false_alarm
 pub type Note = Text where it.size <= 2_000
-pub data Review { verdict: Verdict, note: Note, reviewed_at: Moment }
+
+// The gap as the lead saw it. Reviews from the first releases don't have one.
+pub data Subject { camera: Text, gap: Gap }
+pub data Review { verdict: Verdict, note: Note, reviewed_at: Moment, subject: Subject? = none }
 
 // Every key begins with a wedding's id, which is also the owner of every `Private` row.
 pub type State {

@@ -1,5 +1,5 @@
-// Works out every camera's sequence and its gaps from a wedding's listings. Nothing here is saved,
-// so it doesn't matter in which order the cards arrive.
+// Works out every camera's sequence and its gaps from a wedding's listings. That's done afresh each
+// time, so it doesn't matter in which order the cards arrive.
 import codec
 import sha256
 import ./access { Viewer }
@@ -7,6 +7,7 @@ import ./counters { Counter, LastCounter }
 import ./gaps { Gap }
 import ./sequence { Frame, Sighting }
 import ./state { Card, ListedFile, Review, Shot, State }
+import ./timeline { Timeline }
 
 // Its frames name their cards by label, and there's at least one frame.
 pub data Camera { name: Text, last_counter: LastCounter, frames: List<Frame> }
@@ -26,22 +27,58 @@ pub fn camera(state: State, viewer: Viewer, name: Str) -> Camera? {
   reconstruct(state, viewer, name, try sightings_by_camera(state, viewer).swap_remove(name))
 }
 
-pub data Finding { id: Text, camera: Text, gap: Gap, review: Review? }
+// An outdated finding is a search whose gap has changed since the lead began it.
+pub data Finding { id: Text, camera: Text, gap: Gap, review: Review?, is_outdated: Bool = false }
 
 pub fn Finding.is_open(self) -> Bool { @review?.verdict is none | some(:searching) }
 
-// By camera, and then in the order that they happened.
+// By camera, and then in the order that they happened. The outdated ones come last.
 pub fn findings(state: State, viewer: Viewer) -> List<Finding> {
-  var found = List<Finding>()
-  for one_camera in cameras(state, viewer) {
+  all_cameras = cameras(state, viewer)
+  var found = List<Finding>(), ids = Set<Text>()
+  for one_camera in all_cameras {
     for gap in take gaps.find(one_camera.frames, one_camera.last_counter) {
       id = gap_id(one_camera.name, gap)
       review = state.reviews.get(viewer.key(id)).map(row => viewer.open(row))
+      if review is not none { ids.add(id) }
       found.push(Finding { id, camera: one_camera.name, gap, review })
     }
   }
 
+  for name, saved in reviews_by_camera(state, viewer, ids) {
+    now = timeline_of(all_cameras, name)
+    for finding in saved {
+      if not finding.is_open() or now.fills(finding.gap) { continue }
+      found.push(Finding { ..finding, gap: now.with_current_ends(finding.gap), is_outdated: true })
+    }
+  }
+
   found
+}
+
+// Returns each review that isn't one of `except`, with its gap as the lead saw it.
+fn reviews_by_camera(state: State, viewer: Viewer, except: Set<Text>) -> Map<Text, List<Finding>> {
+  var found = Map<Text, List<Finding>>()
+  for row in state.reviews.all().under(viewer.wedding()) {
+    (id, stored) = (row.key().1, row.value())
+    if except.has(id) { continue }
+    review = viewer.open(stored)
+    subject = review.subject else continue
+    finding = Finding { id, camera: subject.camera, gap: subject.gap, review }
+    found.get_or_insert(subject.camera, []).push(finding)
+  }
+
+  found
+}
+
+// A camera has no frames if all of its cards have been withdrawn.
+fn timeline_of(all_cameras: [Camera], name: Str) -> Timeline {
+  if all_cameras.get(all_cameras.partition_point(one => one.name < name)) is some(found)
+      and found.name == name {
+    return Timeline(found.frames, found.last_counter)
+  }
+
+  Timeline([], 9_999)
 }
 
 // An id is a hash of what the lead was shown, so a gap that changes needs a new review. Saved

@@ -1,0 +1,44 @@
+// Finds what has become of an earlier gap, now that cards have been listed or withdrawn.
+import ./counters { Counter, LastCounter }
+import ./gaps { Gap }
+import ./sequence { Frame, time_tolerance }
+
+// A camera's frames in order. `positions` finds them by their counter and their second.
+pub type Timeline { frames: [Frame], last: LastCounter, positions: Map<(Counter, Int), Size> }
+
+pub fn Timeline.new(frames: [Frame], last: LastCounter) -> Timeline {
+  var positions = Map<(Counter, Int), Size>()
+  for at, frame in frames { positions[(frame.counter, second_of(frame))] = at }
+  Timeline { frames, last, positions }
+}
+
+fn second_of(frame: Frame) -> Int { frame.captured_at.ms().floor_div(1_000) }
+
+// A frame has the earliest of its files' times, so a mirror can move it a little.
+fn Timeline.position_of(self, frame: Frame) -> Size? {
+  reach = time_tolerance.seconds()
+  for second in second_of(frame) - reach..=second_of(frame) + reach {
+    at = @positions.get((frame.counter, second)) else continue
+    if (@frames[at].captured_at - frame.captured_at).abs() <= time_tolerance { return at }
+  }
+
+  none
+}
+
+// Whether the gap's ends are both still there, with nothing missing between them.
+pub fn Timeline.fills(self, gap: Gap) -> Bool {
+  @position_of(gap.before) is some(from)
+    and @position_of(gap.after) is some(to)
+    and from < to
+    and gaps.find(@frames[from..=to], @last).is_empty()
+}
+
+// Returns the gap with its ends as they are now. They keep the cards that they had then, too.
+pub fn Timeline.with_current_ends(self, gap: Gap) -> Gap {
+  Gap { ..gap, before: @current(gap.before), after: @current(gap.after) }
+}
+
+fn Timeline.current(self, earlier: Frame) -> Frame {
+  now = @frames[@position_of(earlier) else return earlier]
+  Frame { ..now, cards: Set.of(earlier.cards + now.cards).keys() }
+}

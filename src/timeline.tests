@@ -1,0 +1,33 @@
+fn frame(counter: Counter, ms: Int, card: Str = "a") -> Frame {
+  Frame { counter, captured_at: Moment.epoch() + ms * 1ms, cards: [card] }
+}
+
+fn gap_of_two() -> Gap {
+  gaps.find([frame(1, 500), frame(4, 9_000)], 9_999).first() else panic("two frames are missing")
+}
+
+fn is_filled_by(frames: [Frame]) -> Bool { Timeline(frames, 9_999).fills(gap_of_two()) }
+
+test "a gap is filled once every frame between its ends is there" {
+  frames = [frame(1, 500), frame(2, 3_000), frame(3, 6_000), frame(4, 9_000)]
+  expect is_filled_by(frames)
+
+  left_out = each(1, 2, 3, 4)
+  expect not is_filled_by(frames.filter(one => one.counter != left_out))
+}
+
+test "an end is the frame with its counter, within two seconds of its time" {
+  shift = each(-2_001, -2_000, 0, 2_000, 2_001)
+  frames = [frame(1, 500 + shift), frame(2, 3_000), frame(3, 6_000), frame(4, 9_000)]
+  expect is_filled_by(frames) == (shift.abs() <= 2_000)
+}
+
+test "ends that have changed places don't fill a gap" {
+  expect not is_filled_by([frame(4, 9_000), frame(1, 500)])
+}
+
+test "an end gains the cards that have it now, and one that's gone stays as it was" {
+  gap = Timeline([frame(1, 0, "b")], 9_999).with_current_ends(gap_of_two())
+  expect gap.before == Frame { ..frame(1, 0), cards: ["a", "b"] }
+  expect gap.after == gap_of_two().after
+}
