@@ -145,6 +145,19 @@ test "a review stays with its gap when a mirror arrives, or a card is listed aga
   })
 }
 
+test "a review stays with its gap when a mirror that rounds its times arrives" {
+  with_server(() => {
+    crew = new_crew()
+    _ = crew.list_card("RAW", [picture(1, 1), picture(500, 601)])
+    id = crew.gaps().text_at("gaps.0.id")
+    crew.review_first_gap("lost")
+
+    _ = crew.list_card("JPEG", [picture(1, 0), picture(500, 600)])
+    expect crew.gaps("?open=true").int_at("gaps.size") == 0
+    expect crew.gaps().text_at("gaps.0.id") == id
+  })
+}
+
 test "a review doesn't settle the same gap on another camera, or in another wedding" {
   with_server(() => {
     (crew, other, files) = (new_crew(), new_crew("bo"), [picture(1, 0), picture(500, 600)])
