@@ -158,6 +158,45 @@ test "a review stays with its gap when a mirror that rounds its times arrives" {
   })
 }
 
+// How many seconds a card's time for each of three frames is behind.
+type Lag = Int where 0 <= it <= 2
+type Edit = list([Lag; 3]) | withdraw_oldest | review(is_first: Bool, verdict: Verdict)
+type Edits = List<Edit> where it.size <= 8
+
+test "a gap keeps its id and its latest review while the same frames are missing" (edits: Edits) {
+  with_server(() => {
+    (crew, counters) = (new_crew(), [1, 5, 500])
+    var cards: List<Text> = [crew.list_card("first", counters.map(n => picture(n, 10 * n)))]
+    var reviewed = Map<Int, (Text, Verdict)>()
+    for at, one in edits {
+      match one {
+        :list(lags) => {
+          files = List.filled_by(3, i => picture(counters[i], 10 * counters[i] - lags[i]))
+          cards.push(crew.list_card("{at}", files))
+        }
+        :withdraw_oldest => if cards.size > 1 {
+          expect crew.lead.post("{cards.remove(0)}/withdraw", "").status() == 204
+        }
+        :review(is_first, verdict) => {
+          number = if is_first { 0 } else { 1 }
+          id = crew.gaps().text_at("gaps.{number}.id")
+          body = json.object().put("verdict", verdict.name).finish()
+          expect crew.lead.put("{crew.path}/gaps/{id}/review", body).status() == 200
+          reviewed[number] = (id, verdict)
+        }
+      }
+
+      gaps = crew.gaps()
+      expect gaps.int_at("gaps.size") == 2
+      expect gaps.body.count("verdict") == reviewed.size
+      for number, (id, verdict) in reviewed {
+        expect gaps.text_at("gaps.{number}.id") == id
+        expect gaps.text_at("gaps.{number}.review.verdict") == verdict.name
+      }
+    }
+  })
+}
+
 test "a review doesn't settle the same gap on another camera, or in another wedding" {
   with_server(() => {
     (crew, other, files) = (new_crew(), new_crew("bo"), [picture(1, 0), picture(500, 600)])
