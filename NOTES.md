@@ -47,7 +47,8 @@
 - Two frames are 15 minutes apart whichever has the later time.
 - Counter 0 is never reported as missing.
 - A gap whose ends, size or kind change is a new gap, with no review. Settling it doesn't end a
-  search of the old one. A search that was saved before gaps could be `outdated` ends when its gap
-  changes, unless the lead marks it again.
+  search of the old one. An end hasn't changed if its time has only moved by 2 seconds or less.
+- A review that was saved before gaps had the field `outdated` is dropped at any change to its gap,
+  even a search. The lead can give it again to prevent that.
 - A lead adds people without asking them, and stays the lead for good. Someone who isn't on the crew
   gets 404.

@@ -35,33 +35,43 @@ pub fn Finding.is_open(self) -> Bool { @review?.verdict is none | some(:searchin
 // By camera, and then in the order that they happened. The outdated ones come last.
 pub fn findings(state: State, viewer: Viewer) -> List<Finding> {
   all_cameras = cameras(state, viewer)
-  var found = List<Finding>(), ids = Set<Text>()
+  var found = List<Finding>(), positions = Map<Text, Size>()
   for one_camera in all_cameras {
     for gap in take gaps.find(one_camera.frames, one_camera.last_counter) {
       id = gap_id(one_camera.name, gap)
       review = state.reviews.get(viewer.key(id)).map(row => viewer.open(row))
-      if review is not none { ids.add(id) }
+      positions[id] = found.size
       found.push(Finding { id, camera: one_camera.name, gap, review })
     }
   }
 
-  for name, saved in reviews_by_camera(state, viewer, ids) {
+  for name, strays in stray_reviews(state, viewer, positions) {
     now = timeline_of(all_cameras, name)
-    for finding in saved {
-      if not finding.is_open() or now.fills(finding.gap) { continue }
-      found.push(Finding { ..finding, gap: now.with_current_ends(finding.gap), is_outdated: true })
+    for stray in strays {
+      gap = now.with_current_ends(stray.gap)
+      if positions.get(gap_id(name, gap)) is some(at) and found[at].review is none {
+        // It's the same gap, and only the times of its ends have moved.
+        found[at].id = stray.id
+        found[at].review = stray.review
+      } else if stray.is_open() and not now.fills(stray.gap) {
+        found.push(Finding { ..stray, gap, is_outdated: true })
+      }
     }
   }
 
   found
 }
 
-// Returns each review that isn't one of `except`, with its gap as the lead saw it.
-fn reviews_by_camera(state: State, viewer: Viewer, except: Set<Text>) -> Map<Text, List<Finding>> {
+// Returns the reviews whose ids aren't `current`, by camera, each with its gap as the lead saw it.
+fn stray_reviews(
+  state: State,
+  viewer: Viewer,
+  current: Map<Text, Size>,
+) -> Map<Text, List<Finding>> {
   var found = Map<Text, List<Finding>>()
   for row in state.reviews.all().under(viewer.wedding()) {
     (id, stored) = (row.key().1, row.value())
-    if except.has(id) { continue }
+    if current.has(id) { continue }
     review = viewer.open(stored)
     subject = review.subject else continue
     finding = Finding { id, camera: subject.camera, gap: subject.gap, review }
