@@ -30,6 +30,16 @@ test "mirrored cards that were read in different time zones give each frame once
   expect counters_of(originals + copies) == [5, 6]
 }
 
+test "a RAW file stays with its JPEG, though a mirror has an earlier time for the JPEG" {
+  jpegs: List<Sighting> = [shot("a", 5, 0), shot("a", 6, 60)]
+  (raw_delay, mirror_lag) = each((0s, 1h), (2s, 1s))
+  raws =
+    jpegs.map(file => Sighting { ..file, sha256: "raw", captured_at: file.captured_at + raw_delay })
+  copies =
+    jpegs.map(file => Sighting { ..file, card: "b", captured_at: file.captured_at - mirror_lag })
+  expect counters_of(jpegs + raws + copies) == [5, 6]
+}
+
 test "a counter that's used again after a reset is another frame" {
   first = [shot("a", 1, 0), shot("a", 2, 10), shot("a", 3, 20)]
   card = each("a", "b")
