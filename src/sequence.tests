@@ -162,3 +162,41 @@ test "no file is left out, whatever its counter and time" (files: List<(Bool, Co
     })
   }
 }
+
+// Files are drawn from few values, so that they often share some.
+type Few = Int where 0 <= it <= 3
+type Second = Int where 0 <= it <= 12
+data Drawn { card: Few, counter: Few, second: Second, contents: Few }
+
+// The rule in NOTES.md.
+fn are_one_frame(a: Drawn, b: Drawn) -> Bool {
+  a.counter == b.counter and (a.contents == b.contents or (a.second - b.second).abs() <= 2)
+}
+
+fn plain_frames(files: [Drawn]) -> List<(Int, Int, List<Text>)> {
+  var groups = List<List<Drawn>>()
+  for file in files {
+    linked = groups.filter(group => group.any(other => are_one_frame(file, other)))
+    groups.retain(group => not linked.has(group))
+    groups.push(linked.flat_map(group => copy group) + [file])
+  }
+
+  groups.map(group => {
+    earliest = group.min_by(file => file.second) else panic("a group has a file")
+    cards = Set.of(group.map(file => "{file.card}")).keys().sorted()
+    (Int(earliest.counter), Int(earliest.second), cards)
+  })
+}
+
+test "files are one frame just when a checksum or a time links them" (files: List<Drawn>) {
+  sightings = files.map(file => Sighting {
+    ..shot("{file.card}", file.counter, file.second),
+    sha256: "{file.contents}",
+  })
+
+  frames = reconstruct(sightings, 9_999).map(frame => {
+    (Int(frame.counter), (frame.captured_at - Moment.epoch()).seconds(), frame.cards.sorted())
+  })
+
+  expect frames.sorted() == plain_frames(files).sorted()
+}
