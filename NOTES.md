@@ -35,7 +35,7 @@
   sent again, the new copy takes the old one's place, and a fetch at that instant may get 503.
 - An upload that's longer than listed gets 413, and any other mismatch gets 422.
 - One camera's files are one frame if they share a counter, and either have the same checksum or
-  were captured within 2 seconds.
+  were captured within 2 seconds. So are files that such pairs link. The frame has the earliest time.
 - Unless the lead says otherwise, a camera rolls over at the first row of nines that holds its
   highest counter, from 9999 up, or at 999 if that's exactly its highest. The lead's number is
   ignored once a listing goes past it.

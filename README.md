@@ -91,8 +91,8 @@ Proved, taking the library's store and sign-in on trust:
 - No route removes or edits a listing, or removes a stored file. Only a copy with the same checksum
   can take a file's place.
 - Merging a camera's files into frames leaves no file out, and puts no frame on a card that has no
-  file with its counter. A mirror's copy of a file is in the same frame as the original, and no two
-  frames have one counter within two seconds. This says nothing of their order.
+  file with its counter. A frame is on both cards if they have copies of a file, or its RAW and its
+  JPEG. No two frames have one counter within two seconds.
 - Given a camera's frames in order and its last counter:
   - A step from that counter to 0 or 1 is never a gap.
   - Every counter that a rise jumps over is reported, as a gap of the kind in the table. So is every
@@ -104,6 +104,8 @@ Proved, taking the library's store and sign-in on trust:
   check of a caller's role lets in exactly the roles that may take the action that it's asked about.
 
 Only tested:
+- That a frame's files are never counted as two frames further apart, and that two pictures with one
+  counter stay two frames.
 - The order of the frames, the kind of gap at a fall, and finding a wedding's files and reviews. A
   simulated camera that mirrors, writes RAW and JPEG, deletes, resets, loses cards and sets its
   clock back is followed from its listings to the gaps and the held cards. That's what shows, from

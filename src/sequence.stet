@@ -2,6 +2,7 @@
 //
 // Capture times give the order, except where they can't: within a burst that shares one second, and
 // after the camera's clock has been set back. There the counter decides.
+import graph { UnionFind }
 import ./counters { Counter, LastCounter }
 import ./runs
 
@@ -25,40 +26,36 @@ pub const time_tolerance = 2s
 pub fn reconstruct(take sightings: List<Sighting>, last: LastCounter) -> List<Frame> {
   // No file is left out, and no frame is made up or counted twice.
   claim every file in old sightings {
-    any frame in result { frame.counter == file.counter and frame.cards.has(file.card) }
+    any frame in result { has_file(frame, file) }
   }
 
   claim every frame in result { is_on_its_cards(frame, old sightings) }
   claim has_no_repeats(result)
 
-  // A mirror's copy of a file is in the same frame as the original.
+  // A mirror's copy of a file is in the same frame as the original, and a RAW file as its JPEG.
   claim every file in old sightings {
-    every mirrored in old sightings {
-      if is_copy(file, mirrored) {
-        any frame in result {
-          frame.counter == file.counter
-            and frame.cards.has(file.card)
-            and frame.cards.has(mirrored.card)
-        }
+    every other in old sightings {
+      if are_one_frame(file, other) {
+        any frame in result { has_file(frame, file) and has_file(frame, other) }
       }
     }
   }
 
-  align_copies(edit sightings)
-  sightings.sort_by(sighting => (sighting.captured_at, sighting.counter))
+  sightings.sort_by(sighting => (sighting.counter, sighting.captured_at))
   var frames = merge_files(sightings)
+  prove every frame in frames { is_on_its_cards(frame, old sightings) }
+  frames.sort_by(frame => (frame.captured_at, frame.counter))
   order_bursts(edit frames, last)
   in_shooting_order(frames, last)
 }
 
-spec fn is_copy(a: Sighting, b: Sighting) -> Bool {
-  a.counter == b.counter and a.sha256 == b.sha256
+// Copies may have any times, since their cards may have been read in different time zones.
+spec fn are_one_frame(a: Sighting, b: Sighting) -> Bool {
+  a.counter == b.counter and (a.sha256 == b.sha256 or (a.captured_at - b.captured_at).abs() <= 2s)
 }
 
 spec fn has_file(frame: Frame, file: Sighting) -> Bool {
-  frame.counter == file.counter
-    and frame.cards.has(file.card)
-    and 0s <= file.captured_at - frame.captured_at <= 2s
+  frame.counter == file.counter and frame.cards.has(file.card)
 }
 
 spec fn is_on_its_cards(frame: Frame, files: [Sighting]) -> Bool {
@@ -76,71 +73,111 @@ spec fn has_no_repeats(frames: [Frame]) -> Bool {
   }
 }
 
-// Gives the copies of a file one time, in case their cards were read in different time zones.
-fn align_copies(edit sightings: List<Sighting>) {
-  claim sightings.size == (old sightings).size
-  claim every i in 0..sightings.size {
-    sightings[i].counter == (old sightings)[i].counter
-      and sightings[i].card == (old sightings)[i].card
+spec fn is_by_counter_and_time(files: [Sighting]) -> Bool {
+  every j in 0..files.size {
+    every i in 0..j {
+      files[i].counter < files[j].counter
+        or (files[i].counter == files[j].counter and files[i].captured_at <= files[j].captured_at)
+    }
+  }
+}
+
+// Returns, for each file, the position of the earliest file of its frame. A file that's linked to
+// two others joins them, as a JPEG does its RAW file and its own copy.
+fn first_files(files: [Sighting]) -> List<Size> {
+  proved require is_by_counter_and_time(files)
+
+  claim result.size == files.size
+  claim every i in 0..files.size {
+    result[i] <= i
+      and result[result[i]] == result[i]
+      and files[result[i]].counter == files[i].counter
   }
 
-  claim every i in 0..sightings.size {
-    every j in 0..sightings.size {
-      if is_copy((old sightings)[i], (old sightings)[j]) {
-        sightings[i].captured_at == sightings[j].captured_at
+  claim every j in 0..files.size {
+    every i in 0..j {
+      if are_one_frame(files[i], files[j]) { result[i] == result[j] }
+    }
+  }
+
+  var groups = UnionFind(), originals = Map<(Counter, Text), Size>()
+  for at, file in files {
+    invariant every k in 0..files.size {
+      first = groups.smallest_in_set(k)
+      0 <= first <= k
+        and groups.smallest_in_set(first) == first
+        and files[first].counter == files[k].counter
+    }
+
+    invariant every (counter, _), k in originals { k < at and files[k].counter == counter }
+    invariant every k in 0..at {
+      originals.get((files[k].counter, files[k].sha256)) is some(original)
+        and groups.smallest_in_set(k) == groups.smallest_in_set(original)
+    }
+
+    invariant every j in 0..at {
+      every i in 0..j {
+        if are_one_frame(files[i], files[j]) {
+          groups.smallest_in_set(i) == groups.smallest_in_set(j)
+        }
+      }
+    }
+
+    _ = groups.union(originals.get_or_insert((file.counter, file.sha256), at), at)
+    if at > 0
+        and files[at - 1].counter == file.counter
+        and file.captured_at - files[at - 1].captured_at <= time_tolerance {
+      _ = groups.union(at - 1, at)
+    }
+  }
+
+  groups.labels(files.size)
+}
+
+// Each frame gets the time of its earliest file.
+fn merge_files(files: [Sighting]) -> List<Frame> {
+  proved require is_by_counter_and_time(files)
+
+  claim every file in files {
+    every other in files {
+      if are_one_frame(file, other) {
+        any frame in result { has_file(frame, file) and has_file(frame, other) }
       }
     }
   }
 
-  var earliest = Map<(Counter, Text), Moment>()
-  for sighting in sightings {
-    edit time = earliest.get_or_insert((sighting.counter, sighting.sha256), sighting.captured_at)
-    time = min(time, sighting.captured_at)
-  }
-
-  for edit sighting in sightings {
-    sighting.captured_at =
-      earliest.get((sighting.counter, sighting.sha256)) else panic("every file was seen above")
-  }
-}
-
-// The result is in the order of its times.
-fn merge_files(sightings: [Sighting]) -> List<Frame> {
-  proved require every j in 0..sightings.size {
-    every i in 0..j { sightings[i].captured_at <= sightings[j].captured_at }
-  }
-
-  claim every file in sightings {
-    any frame in result { has_file(frame, file) }
-  }
-
-  claim every frame in result { is_on_its_cards(frame, sightings) }
+  claim every frame in result { is_on_its_cards(frame, files) }
   claim has_no_repeats(result)
 
-  var frames = List<Frame>(), latest = Map<Counter, Size>()
-  for done, sighting in sightings {
-    invariant every counter, at in latest { at < frames.size and frames[at].counter == counter }
-    invariant every frame in frames {
-      latest.get(frame.counter) is some(at) and frame.captured_at <= frames[at].captured_at
+  firsts = first_files(files)
+  var frames = List<Frame>(), frame_of = List<Size>()
+  for at, file in files {
+    invariant frame_of.size == at
+    invariant every k in 0..at {
+      frame_of[k] < frames.size
+        and frame_of[k] == frame_of[firsts[k]]
+        and has_file(frames[frame_of[k]], files[k])
     }
 
-    invariant every file in sightings[..done] {
-      any frame in frames { has_file(frame, file) }
-    }
-
-    invariant every frame in frames { is_on_its_cards(frame, sightings) }
+    invariant every frame in frames { is_on_its_cards(frame, files) }
     invariant every frame in frames {
-      done > 0 and frame.captured_at <= sightings[done - 1].captured_at
+      any k in 0..at {
+        files[k].counter == frame.counter and files[k].captured_at == frame.captured_at
+      }
     }
 
     invariant has_no_repeats(frames)
 
-    Sighting { card, counter, captured_at, .. } = sighting
-    if latest.get(counter) is some(at) and captured_at - frames[at].captured_at <= time_tolerance {
-      frames[at].cards.push_unique(card)
+    if firsts[at] == at {
+      frame_of.push(frames.size)
+      frames.push(Frame {
+        counter: file.counter,
+        captured_at: file.captured_at,
+        cards: [file.card],
+      })
     } else {
-      latest[counter] = frames.size
-      frames.push(Frame { counter, captured_at, cards: [card] })
+      frame_of.push(frame_of[firsts[at]])
+      frames[frame_of[at]].cards.push_unique(file.card)
     }
   }
 

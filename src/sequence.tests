@@ -155,10 +155,12 @@ test "no file is left out, whatever its counter and time" (files: List<(Bool, Co
   frames = reconstruct(sightings, 9_999)
   expect frames.size <= sightings.size
   for file in sightings {
+    // Each other file with its counter can link it to a time that's two seconds earlier.
+    others = sightings.count(other => other.counter == file.counter) - 1
     expect frames.any(frame => {
       frame.counter == file.counter
         and frame.cards.has(file.card)
-        and (frame.captured_at - file.captured_at).abs() <= 2s
+        and 0s <= file.captured_at - frame.captured_at <= 2s * others
     })
   }
 }
