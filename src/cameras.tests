@@ -48,6 +48,15 @@ test "the lead can say where a camera rolls over" {
   })
 }
 
+test "a camera's name that's padded with NULs is refused, and doesn't make a second camera" {
+  with_server(() => {
+    crew = new_crew()
+    _ = crew.list_card("A1", pictures(1, 2))
+    padded = helpers.listing("A3", pictures(501, 502, 600)).replace("R5-001", `R5-001\u0000`)
+    expect crew.lead.post("{crew.path}/cards", padded).status() == 400
+  })
+}
+
 test "a capture time at either end of the calendar can be listed and shown" {
   with_server(() => {
     crew = new_crew()
