@@ -72,3 +72,40 @@ test "a capture time at either end of the calendar can be listed and shown" {
     expect crew.lead.get("{crew.path}/cameras").contains("9999-12-31T23:59:59.999Z")
   })
 }
+
+table Piece | text: Str {
+  letter    | "r"
+  accent    | "é"
+  space     | " "
+  dot       | "."
+  dots      | ".."
+  slash     | "/"
+  backslash | "\\"
+  percent   | "%2e"
+  semicolon | ";"
+  nul       | "\u{0}"
+  newline   | "\n"
+  delete    | "\u{7f}"
+  next_line | "\u{85}"
+}
+
+type Pieces = List<Piece> where 1 <= it.size <= 4
+
+test "every camera that can be listed can be looked up and set up" (names: [Pieces; 8]) {
+  with_server(() => {
+    crew = new_crew()
+    for at, pieces in names {
+      camera = pieces.map(piece => piece.text).join("")
+      body = helpers.listing("{at}", [Picture { ..helpers.picture(1, 0), camera }])
+      status = crew.lead.post("{crew.path}/cards", body).status()
+      is_plain = pieces.has(:letter)
+        and pieces.all(piece => piece is :letter | :accent | :space | :slash | :percent)
+      if status == 400 and not is_plain { continue }
+
+      expect status == 201
+      path = "{crew.path}/cameras/{state.camera_name(camera).percent_encode()}"
+      expect crew.lead.get("{path}/frames").status() == 200
+      expect crew.lead.put(path, `{"last_counter":999}`).status() == 204
+    }
+  })
+}
