@@ -30,7 +30,8 @@
 - A file's name has at most 255 bytes, a review's note 2,000, and any other name or label 200.
 - A wedding's cards need different labels, ignoring case and outer spaces. Frames and gaps name
   cards by label.
-- Camera names ignore ASCII case and outer spaces, and are shown in capitals.
+- Camera names ignore ASCII case and outer spaces, and are shown in capitals. A listing is refused
+  if one has a control character, such as NUL, or has `.` or `..` as a part between `/`, `\` or `;`.
 - A file is stored once for a wedding, so a mirrored card's copies needn't be uploaded. If it's
   sent again, the new copy takes the old one's place, and a fetch at that instant may get 503.
 - An upload that's longer than listed gets 413, and any other mismatch gets 422.

@@ -35,7 +35,19 @@ type Hex = Text where state.is_checksum(it.lower_ascii()), "must be 64 hexadecim
 type CaptureTime = Moment
   where time.min_millis <= it.ms() <= time.max_millis, "must be in the years 0 to 9999"
 
-data NewShot { camera: Name, captured_at: CaptureTime, counter: Counter }
+type CameraName = Name
+  where fits_in_path(state.camera_name(it)),
+    "can't have a control character, or a part that's . or .."
+
+const part_separators = ascii_set("/\\;")
+
+// The routes for a camera have its name in their paths, and the server refuses any other path.
+fn fits_in_path(name: Str) -> Bool {
+  name.bytes.all(byte => byte is not 0..=31 | 127)
+    and not name.split_in(part_separators).any(part => part is "." | "..")
+}
+
+data NewShot { camera: CameraName, captured_at: CaptureTime, counter: Counter }
 data NewFile { name: FileName, length: Length, sha256: Hex, shot: NewShot? }
 
 // A card that a reader failed to open looks empty, and mustn't be called safe to erase.
