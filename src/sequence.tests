@@ -40,6 +40,12 @@ test "a RAW file stays with its JPEG, though a mirror has an earlier time for th
   expect counters_of(jpegs + raws + copies) == [5, 6]
 }
 
+test "files within two seconds are one frame, with or without a rounded mirror of one" {
+  files: List<Sighting> = [shot("a", 1, 5), shot("b", 1, 7)]
+  expect counters_of(files) == [1]
+  expect counters_of(files + [shot("mirror", 1, 4)]) == [1]
+}
+
 test "a counter that's used again after a reset is another frame" {
   first = [shot("a", 1, 0), shot("a", 2, 10), shot("a", 3, 20)]
   card = each("a", "b")

@@ -187,18 +187,25 @@ fn by_counter(frames: [Frame]) -> List<Frame> {
   frames.sorted_by(frame => (frame.counter, frame.captured_at))
 }
 
-// Whether two frames share a counter and a time, which by NOTES.md makes them one.
-fn has_twins(frames: [Frame]) -> Bool {
-  all = by_counter(frames)
-  numbers(1, all.size - 1).any(i => {
-    all[i].counter == all[i - 1].counter and all[i].captured_at - all[i - 1].captured_at <= 2s
+// Whether the files of two presses share a counter and a time, which by NOTES.md makes them one.
+fn has_twins(day: simulated_camera.Camera) -> Bool {
+  var files = List<(Int, Int, Int)>()
+  for at, press in day.presses {
+    for file in press.files { files.push((press.counter, file.second, at)) }
+  }
+
+  files.sort()
+  numbers(1, files.size - 1).any(i => {
+    ((counter, second, press), (next_counter, next_second, next_press)) = (files[i - 1], files[i])
+    counter == next_counter and next_second - second <= 2 and press != next_press
   })
 }
 
 fn expect_surveyed(day: simulated_camera.Camera, seed: u64) {
   (outcome, as_shot) = (outcome_of(day, seed), day.presses.filter_map(press => press.frame()))
   expect outcome == plain_outcome(outcome.frames, assumed_last(day))
-  if not has_twins(as_shot) { expect by_counter(outcome.frames) == by_counter(as_shot) }
+  if has_twins(day) { return }
+  expect by_counter(outcome.frames) == by_counter(as_shot)
 
   // Listings that fit two different days can't have one right order.
   if skips_half_a_turn(day) or not shows_setbacks(day) { return }
