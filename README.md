@@ -68,20 +68,25 @@ A long list comes in pages of `?limit=` (100, up to 1,000). Pass its `next` back
 | `deletions` | Any other missing frames |
 
 A card is safe to erase once all of its files are stored, unless it's withdrawn or waiting for the
-lead. It waits while it has a frame on either side of an unreviewed gap of the first two kinds, or
-of any gap marked `searching`. A later card can reveal a gap, so list every card before erasing any.
+lead. It waits while it has the frame just before or after an unreviewed gap of the first two kinds,
+or any gap marked `searching`. A later card can reveal a gap, so list every card before erasing any.
 
 A search lasts until the lead settles it, or all of its frames are found. If its gap changes before
 then, the old one is listed last, as `outdated`, and still holds its cards.
 
 Counters can't reveal a camera's missing first or last card, so check the first and last frames in
 `GET /cameras`. Nor can they reveal a missing card whose frames are all on a mirror, even if that
-has only JPEGs.
+has only JPEGs. A missing card may also go unnoticed, or pass for a few deletions, if:
+- The camera starts each card at 1, and the card was shot in under 15 minutes.
+- It ran through a rollover in under 15 minutes, faster than a frame a second, and the next card
+  starts at 10 or less.
+- It held a whole turn of the counter, and fewer than ten frames more.
 
 A clock that was set back is followed if one card has the frames on both sides of the change, with
 fewer than ten missing between them. It mustn't go back past a reset, or over half of the counter's
 range. Otherwise the same listings can fit two different days, and the gaps may be wrong. So may
-they if one card has frames on both sides of half a range of missing ones.
+they if one card has frames on both sides of half a range of missing ones, or if the clock stood
+still for half a range of frames.
 
 ## What's proved, and what isn't
 Proved, taking the library's store and sign-in on trust:
@@ -91,8 +96,8 @@ Proved, taking the library's store and sign-in on trust:
 - No route removes or edits a listing, or removes a stored file. Only a copy with the same checksum
   can take a file's place.
 - Merging a camera's files into frames leaves no file out, and puts no frame on a card that has no
-  file with its counter. A frame is on both cards if they have copies of a file, or its RAW and its
-  JPEG. No two frames have one counter within two seconds.
+  file with its counter. If two cards have copies of a file, or one has the RAW and the other its
+  JPEG, a frame is on both. No two frames have one counter within two seconds.
 - Given a camera's frames in order and its last counter:
   - A step from that counter to 0 or 1 is never a gap.
   - Every counter that a rise jumps over is reported, as a gap of the kind in the table. So is every
@@ -104,18 +109,19 @@ Proved, taking the library's store and sign-in on trust:
   check of a caller's role lets in exactly the roles that may take the action that it's asked about.
 
 Only tested:
-- That a frame's files are never counted as two frames further apart, and that two pictures with one
-  counter stay two frames.
+- That a frame isn't counted again at a later time, and that two pictures with one counter stay two
+  frames.
 - The order of the frames, the kind of gap at a fall, and finding a wedding's files and reviews. A
   simulated camera that mirrors, writes RAW and JPEG, deletes, resets, loses cards and sets its
   clock back is followed from its listings to the gaps and the held cards. That's what shows, from
   end to end, that a rollover or a mirror makes no gap.
-- That a gap's id stays the same, so that its saved review is found.
+- That a review stays with its gap, and that a search outlasts a change to its gap.
 - That each route asks about the right action, which is what keeps gaps, frames and pictures from
   assistants. Every route under a wedding is tried in every role.
-- That no reply tells an assistant which frames are missing or how a gap was settled, or tells
-  another crew of a wedding's files or reviews. How long a reply takes isn't hidden.
-- That uploads survive crashes and disk faults.
+- That no reply tells an assistant a frame's counter or how a gap was settled, or tells another crew
+  of a wedding's files or reviews. Assistants do see file names, which often show what's missing.
+  How long a reply takes isn't hidden.
+- That uploads survive crashes and disk faults, and that sending a damaged file again mends it.
 
 Checked at run time: an upload's length and checksum, as it arrives, and the limits in NOTES.md.
 If the disk damages a file later, its card is still called safe, so back up `DATA`. Fetching that

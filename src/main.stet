@@ -20,7 +20,7 @@ import ./uploads
 import ./weddings
 
 // A wedding's rows can only be read for someone on its crew. That takes this claim and the two in
-// access.stet.
+// access.stet. The rules also test a file's checksum, which its key shows anyway.
 claim never uses private_rows.read_as except [
   access.viewer_for,
   access.writer_for,
