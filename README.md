@@ -98,6 +98,8 @@ Proved, taking the library's store and sign-in on trust:
 - Merging a camera's files into frames leaves no file out, and puts no frame on a card that has no
   file with its counter. If two cards have copies of a file, or one has the RAW and the other its
   JPEG, a frame is on both. No two frames have one counter within two seconds.
+- Different pictures with one counter stay different frames. A frame takes its time and its cards
+  only from files that a chain of equal checksums, or of times within two seconds, links together.
 - Given a camera's frames in order and its last counter:
   - A step from that counter to 0 or 1 is never a gap.
   - Every counter that a rise jumps over is reported, as a gap of the kind in the table. So is every
@@ -109,8 +111,7 @@ Proved, taking the library's store and sign-in on trust:
   check of a caller's role lets in exactly the roles that may take the action that it's asked about.
 
 Only tested:
-- That a frame isn't counted again at a later time, and that two pictures with one counter stay two
-  frames.
+- That a frame isn't counted again at a later time.
 - The order of the frames, the kind of gap at a fall, and finding a wedding's files and reviews. A
   simulated camera that mirrors, writes RAW and JPEG, deletes, resets, loses cards and sets its
   clock back is followed from its listings to the gaps and the held cards. That's what shows, from

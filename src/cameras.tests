@@ -1,5 +1,5 @@
 import server/scenarios
-import ./helpers { new_crew, Picture, pictures, with_server }
+import ./helpers { new_crew, picture, Picture, pictures, with_server }
 
 with scenarios
 
@@ -96,7 +96,7 @@ test "every camera that can be listed can be looked up and set up" (names: [Piec
     crew = new_crew()
     for at, pieces in names {
       camera = pieces.map(piece => piece.text).join("")
-      body = helpers.listing("{at}", [Picture { ..helpers.picture(1, 0), camera }])
+      body = helpers.listing("{at}", [Picture { ..picture(1, 0), camera }])
       status = crew.lead.post("{crew.path}/cards", body).status()
       is_plain = pieces.has(:letter)
         and pieces.all(piece => piece is :letter | :accent | :space | :slash | :percent)
@@ -107,5 +107,14 @@ test "every camera that can be listed can be looked up and set up" (names: [Piec
       expect crew.lead.get("{path}/frames").status() == 200
       expect crew.lead.put(path, `{"last_counter":999}`).status() == 204
     }
+  })
+}
+
+test "two different pictures with one counter are two frames, and neither is mirrored" {
+  with_server(() => {
+    crew = new_crew()
+    _ = crew.store_card("A", [picture(7, 0)])
+    _ = crew.store_card("B", [picture(7, 600)])
+    expect crew.count("frames") == 2 and crew.count("mirrored_frames") == 0
   })
 }

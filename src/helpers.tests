@@ -95,6 +95,11 @@ pub fn Crew.is_safe(self, card: Str) -> Bool {
   @assistant.get(card).json_at("safe_to_erase") == "true"
 }
 
+// One of the numbers that sum up the first camera.
+pub fn Crew.count(self, name: Str) -> Int {
+  @lead.get("{@path}/cameras").int_at("cameras.0.{name}")
+}
+
 pub fn Crew.gaps(self, query: Str = "") -> Reply { @lead.get("{@path}/gaps{query}") }
 
 pub fn Crew.review_first_gap(self, verdict: Str) {

@@ -41,17 +41,78 @@ pub fn reconstruct(take sightings: List<Sighting>, last: LastCounter) -> List<Fr
     }
   }
 
+  // Different pictures stay different frames, even if they share a counter.
+  claim keeps_apart(result, old sightings)
+
   sightings.sort_by(sighting => (sighting.counter, sighting.captured_at))
   var frames = merge_files(sightings)
   prove every frame in frames { is_on_its_cards(frame, old sightings) }
+  spec merged = frames
   frames.sort_by(frame => (frame.captured_at, frame.counter))
   order_bursts(edit frames, last)
-  in_shooting_order(frames, last)
+  ordered = in_shooting_order(frames, last)
+  proof order_is_ignored(merged, sightings, ordered, old sightings)
+  ordered
+}
+
+proof fn order_is_ignored(
+  frames: [Frame],
+  files: [Sighting],
+  moved_frames: [Frame],
+  moved_files: [Sighting],
+) {
+  require is_permutation(frames, moved_frames), is_permutation(files, moved_files)
+  require keeps_apart(frames, files)
+  claim keeps_apart(moved_frames, moved_files)
+
+  prove every group: Set<Sighting> {
+    if stands_apart(group, moved_files) { stands_apart(group, files) }
+  }
+
+  prove every group: Set<Sighting> {
+    every frame in frames {
+      if is_made_from(frame, group, files) { is_made_from(frame, group, moved_files) }
+    }
+  }
 }
 
 // Copies may have any times, since their cards may have been read in different time zones.
 spec fn are_one_frame(a: Sighting, b: Sighting) -> Bool {
   a.counter == b.counter and (a.sha256 == b.sha256 or (a.captured_at - b.captured_at).abs() <= 2s)
+}
+
+// Whether every file that's one frame with a file of the group is in the group too.
+spec fn stands_apart(group: Set<Sighting>, files: [Sighting]) -> Bool {
+  every file in files {
+    every other in files {
+      if are_one_frame(file, other) { group.has(file) == group.has(other) }
+    }
+  }
+}
+
+// Whether each such group has frames of its own, which owe nothing to the other files.
+spec fn keeps_apart(frames: [Frame], files: [Sighting]) -> Bool {
+  every group: Set<Sighting> {
+    if stands_apart(group, files) {
+      every file in files {
+        if group.has(file) {
+          any frame in frames { has_file(frame, file) and is_made_from(frame, group, files) }
+        }
+      }
+    }
+  }
+}
+
+spec fn is_made_from(frame: Frame, group: Set<Sighting>, files: [Sighting]) -> Bool {
+  has_its_time = any file in files {
+    group.has(file) and file.counter == frame.counter and file.captured_at == frame.captured_at
+  }
+
+  has_its_time and every card in frame.cards {
+    any file in files {
+      group.has(file) and file.counter == frame.counter and file.card == card
+    }
+  }
 }
 
 spec fn has_file(frame: Frame, file: Sighting) -> Bool {
@@ -100,6 +161,12 @@ fn first_files(files: [Sighting]) -> List<Size> {
     }
   }
 
+  claim every group: Set<Sighting> {
+    if stands_apart(group, files) {
+      every i in 0..files.size { group.has(files[result[i]]) == group.has(files[i]) }
+    }
+  }
+
   var groups = UnionFind(), originals = Map<(Counter, Text), Size>()
   for at, file in files {
     invariant every k in 0..files.size {
@@ -109,7 +176,18 @@ fn first_files(files: [Sighting]) -> List<Size> {
         and files[first].counter == files[k].counter
     }
 
-    invariant every (counter, _), k in originals { k < at and files[k].counter == counter }
+    invariant every group: Set<Sighting> {
+      if stands_apart(group, files) {
+        every k in 0..files.size {
+          group.has(files[groups.smallest_in_set(k)]) == group.has(files[k])
+        }
+      }
+    }
+
+    invariant every (counter, sha256), k in originals {
+      k < at and files[k].counter == counter and files[k].sha256 == sha256
+    }
+
     invariant every k in 0..at {
       originals.get((files[k].counter, files[k].sha256)) is some(original)
         and groups.smallest_in_set(k) == groups.smallest_in_set(original)
@@ -148,6 +226,7 @@ fn merge_files(files: [Sighting]) -> List<Frame> {
 
   claim every frame in result { is_on_its_cards(frame, files) }
   claim has_no_repeats(result)
+  claim keeps_apart(result, files)
 
   firsts = first_files(files)
   var frames = List<Frame>(), frame_of = List<Size>()
@@ -167,6 +246,21 @@ fn merge_files(files: [Sighting]) -> List<Frame> {
     }
 
     invariant has_no_repeats(frames)
+    invariant every k in 0..at {
+      frames[frame_of[k]].captured_at == files[firsts[k]].captured_at
+    }
+
+    invariant every j in 0..at {
+      every i in 0..at {
+        if frame_of[i] == frame_of[j] { firsts[i] == firsts[j] }
+      }
+    }
+
+    invariant every k in 0..at {
+      every card in frames[frame_of[k]].cards {
+        any i in 0..at { firsts[i] == firsts[k] and files[i].card == card }
+      }
+    }
 
     if firsts[at] == at {
       frame_of.push(frames.size)
