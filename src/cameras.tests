@@ -118,3 +118,46 @@ test "two different pictures with one counter are two frames, and neither is mir
     expect crew.count("frames") == 2 and crew.count("mirrored_frames") == 0
   })
 }
+
+// What a failing card leaves of the frame with that counter.
+fn with_empty(files: [Picture], counter: Int) -> List<Picture> {
+  files.map(file => if file.counter == counter { Picture { ..file, contents: "" } } else { file })
+}
+
+test "empty files with one counter don't hide a missing card" {
+  with_server(() => {
+    crew = new_crew()
+    cards = [
+      crew.store_card("A", with_empty(pictures(1, 20), 20)),
+      crew.store_card("B", with_empty(pictures(41, 60, 120) + pictures(1, 30, 300), 20)),
+    ]
+
+    expect ["frames", "mirrored_frames", "resets"].map(name => crew.count(name)) == [70, 0, 1]
+    crew.expect_one_missing_card(before: 20, after: 41)
+    for card in cards {
+      expect crew.assistant.get(card).json_at("waiting_for_lead") == "true"
+      expect not crew.is_safe(card)
+    }
+  })
+}
+
+test "empty files on both sides of a reset are two frames, and make no gap" {
+  with_server(() => {
+    crew = new_crew()
+    first = crew.store_card("A", with_empty(pictures(1, 20), 5))
+    second = crew.store_card("B", with_empty(pictures(1, 20, 300), 5))
+    expect crew.count("frames") == 40 and crew.count("resets") == 1
+    expect crew.gaps().int_at("gaps.size") == 0
+    expect crew.is_safe(first) and crew.is_safe(second)
+  })
+}
+
+test "a mirror's empty file joins its frame within two seconds" {
+  with_server(() => {
+    (crew, files) = (new_crew(), with_empty(pictures(1, 20), 5))
+    _ = crew.store_card("A", files)
+    _ = crew.store_card("B", files.map(file => Picture { ..file, second: file.second + 2 }))
+    expect crew.count("frames") == 20 and crew.count("mirrored_frames") == 20
+    expect crew.gaps().int_at("gaps.size") == 0
+  })
+}

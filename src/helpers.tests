@@ -102,6 +102,15 @@ pub fn Crew.count(self, name: Str) -> Int {
 
 pub fn Crew.gaps(self, query: Str = "") -> Reply { @lead.get("{@path}/gaps{query}") }
 
+// `before` and `after` are the counters at its ends.
+pub fn Crew.expect_one_missing_card(self, before: Int, after: Int) {
+  found = @gaps()
+  expect found.int_at("gaps.size") == 1 and found.text_at("gaps.0.kind") == "missing_card"
+  expect found.int_at("gaps.0.before.counter") == before
+  expect found.int_at("gaps.0.after.counter") == after
+  expect found.int_at("gaps.0.missing_frames") == after - before - 1
+}
+
 pub fn Crew.review_first_gap(self, verdict: Str) {
   path = "{@path}/gaps/{@gaps().text_at("gaps.0.id")}/review"
   expect @lead.put(path, json.object().put("verdict", verdict).finish()).status() == 200
