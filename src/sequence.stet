@@ -7,7 +7,7 @@ import ./counters { Counter, LastCounter }
 import ./runs
 
 // One file on one card.
-pub data Sighting { card: Text, counter: Counter, captured_at: Moment, sha256: Text }
+pub data Sighting { card: Text, counter: Counter, captured_at: Moment, length: Int, sha256: Text }
 
 // One press of the shutter. It may have several files, as RAW and JPEG or on mirrored cards.
 pub data Frame { counter: Counter, captured_at: Moment, cards: List<Text> }
@@ -76,9 +76,11 @@ proof fn order_is_ignored(
   }
 }
 
-// Copies may have any times, since their cards may have been read in different time zones.
+// Copies may have any times, since their cards may have been read in different time zones. Empty
+// files all have one checksum, which says nothing of what was shot.
 spec fn are_one_frame(a: Sighting, b: Sighting) -> Bool {
-  a.counter == b.counter and (a.sha256 == b.sha256 or (a.captured_at - b.captured_at).abs() <= 2s)
+  are_copies = a.sha256 == b.sha256 and a.length > 0 and b.length > 0
+  a.counter == b.counter and (are_copies or (a.captured_at - b.captured_at).abs() <= 2s)
 }
 
 // Whether every file that's one frame with a file of the group is in the group too.

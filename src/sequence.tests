@@ -1,6 +1,12 @@
 // A file whose checksum is unlike that of any file from another second.
 fn shot(card: Str, counter: Counter, second: Int) -> Sighting {
-  Sighting { card, counter, captured_at: Moment.epoch() + second * 1s, sha256: "{second}" }
+  Sighting {
+    card,
+    counter,
+    captured_at: Moment.epoch() + second * 1s,
+    length: 1,
+    sha256: "{second}",
+  }
 }
 
 fn counters_of(sightings: List<Sighting>) -> List<Int> {
@@ -171,14 +177,15 @@ test "no file is left out, whatever its counter and time" (files: List<(Bool, Co
   }
 }
 
-// Files are drawn from few values, so that they often share some.
+// Files are drawn from few values, so that they often share some. One with contents 0 is empty.
 type Few = Int where 0 <= it <= 3
 type Second = Int where 0 <= it <= 12
 data Drawn { card: Few, counter: Few, second: Second, contents: Few }
 
 // The rule in NOTES.md.
 fn are_one_frame(a: Drawn, b: Drawn) -> Bool {
-  a.counter == b.counter and (a.contents == b.contents or (a.second - b.second).abs() <= 2)
+  are_copies = a.contents == b.contents and a.contents != 0
+  a.counter == b.counter and (are_copies or (a.second - b.second).abs() <= 2)
 }
 
 fn plain_frames(files: [Drawn]) -> List<(Int, Int, List<Text>)> {
@@ -199,6 +206,7 @@ fn plain_frames(files: [Drawn]) -> List<(Int, Int, List<Text>)> {
 test "files are one frame just when a checksum or a time links them" (files: List<Drawn>) {
   sightings = files.map(file => Sighting {
     ..shot("{file.card}", file.counter, file.second),
+    length: file.contents,
     sha256: "{file.contents}",
   })
 

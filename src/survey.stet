@@ -114,6 +114,7 @@ fn sightings_by_camera(state: State, viewer: Viewer) -> Map<Text, List<Sighting>
       card: card.label,
       counter: shot.counter,
       captured_at: shot.captured_at,
+      length: file.length,
       sha256: file.sha256,
     })
   })
