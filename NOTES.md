@@ -34,6 +34,8 @@
 5. A mirrored card doesn't count its frames twice, or make a gap.
 6. The cards that the lead is searching stay held until the lead says so, or the frames are found.
 7. Only a wedding's crew can see or change anything of it, and only its lead can review a gap.
+8. Two different pictures are never counted as one frame just because they share a counter, or are
+   both empty.
 
 ## Other rules
 - A listing has 1 to 50,000 files. An empty one is refused, since an unreadable card looks empty.
@@ -49,6 +51,7 @@
 - An upload that's longer than listed gets 413, and any other mismatch gets 422.
 - One camera's files are one frame if they share a counter, and either have the same checksum or
   were captured within 2 seconds. So are files that such pairs link. A frame has its earliest time.
+  A file of length 0 is only linked by its time, and never by its checksum.
 - Unless the lead says otherwise, a camera rolls over at the first row of nines that holds its
   highest counter, from 9999 up, or at 999 if that's exactly its highest. The lead's number is
   ignored once a listing goes past it.

@@ -88,6 +88,9 @@ range. Otherwise the same listings can fit two different days, and the gaps may 
 they if one card has frames on both sides of half a range of missing ones, or if the clock stood
 still for half a range of frames.
 
+A failing card leaves empty files. Those are matched to a mirror's only by their counter and a time
+within two seconds, so a mirror with other times may then show a false gap.
+
 ## What's proved, and what isn't
 Proved, taking the library's store and sign-in on trust:
 - A card's report says that it's safe only if every file on its stored listing has a stored file of
@@ -96,10 +99,12 @@ Proved, taking the library's store and sign-in on trust:
 - No route removes or edits a listing, or removes a stored file. Only a copy with the same checksum
   can take a file's place.
 - Merging a camera's files into frames leaves no file out, and puts no frame on a card that has no
-  file with its counter. If two cards have copies of a file, or one has the RAW and the other its
-  JPEG, a frame is on both. No two frames have one counter within two seconds.
+  file with its counter. If two cards have copies of a file that isn't empty, or files with one
+  counter within two seconds, as a RAW and its JPEG are, a frame is on both. No two frames have one
+  counter within two seconds.
 - Different pictures with one counter stay different frames. A frame takes its time and its cards
   only from files that a chain of equal checksums, or of times within two seconds, links together.
+  An empty file's checksum links nothing.
 - Given a camera's frames in order and its last counter:
   - A step from that counter to 0 or 1 is never a gap.
   - Every counter that a rise jumps over is reported, as a gap of the kind in the table. So is every

@@ -187,12 +187,14 @@ fn first_files(files: [Sighting]) -> List<Size> {
     }
 
     invariant every (counter, sha256), k in originals {
-      k < at and files[k].counter == counter and files[k].sha256 == sha256
+      k < at and files[k].counter == counter and files[k].sha256 == sha256 and files[k].length > 0
     }
 
     invariant every k in 0..at {
-      originals.get((files[k].counter, files[k].sha256)) is some(original)
-        and groups.smallest_in_set(k) == groups.smallest_in_set(original)
+      if files[k].length > 0 {
+        originals.get((files[k].counter, files[k].sha256)) is some(original)
+          and groups.smallest_in_set(k) == groups.smallest_in_set(original)
+      }
     }
 
     invariant every j in 0..at {
@@ -203,7 +205,10 @@ fn first_files(files: [Sighting]) -> List<Size> {
       }
     }
 
-    _ = groups.union(originals.get_or_insert((file.counter, file.sha256), at), at)
+    if file.length > 0 {
+      _ = groups.union(originals.get_or_insert((file.counter, file.sha256), at), at)
+    }
+
     if at > 0
         and files[at - 1].counter == file.counter
         and file.captured_at - files[at - 1].captured_at <= time_tolerance {
