@@ -88,6 +88,10 @@ range. Otherwise the same listings can fit two different days, and the gaps may 
 they if one card has frames on both sides of half a range of missing ones, or if the clock stood
 still for half a range of frames.
 
+In a camera that starts each card at 1, a card that's taken out and later put back can make a false
+gap, from the other card's last frame to where this one goes on. The same listings fit a skipped
+folder, so the gap is reported. Once you know that the card was put back, settle it as `false_alarm`.
+
 A failing card leaves empty files. Those are matched to a mirror's only by their counter and a time
 within two seconds, so a mirror with other times may then show a false gap.
 

@@ -161,3 +161,21 @@ test "a mirror's empty file joins its frame within two seconds" {
     expect crew.gaps().int_at("gaps.size") == 0
   })
 }
+
+test "a card that's put back in a camera that starts each card at 1 makes a gap to settle" {
+  with_server(() => {
+    crew = new_crew()
+    cards = [
+      crew.store_card("A", pictures(1, 50) + pictures(51, 80, 600)),
+      crew.store_card("B", pictures(1, 30, 300)),
+    ]
+
+    crew.expect_one_missing_card(before: 30, after: 51)
+    for card in cards {
+      expect crew.assistant.get(card).json_at("waiting_for_lead") == "true"
+    }
+
+    crew.review_first_gap("false_alarm")
+    expect cards.all(card => crew.is_safe(card))
+  })
+}
