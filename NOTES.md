@@ -1,29 +1,5 @@
 # Notes
 
-## Open questions
-- **Should a gap hold back the cards beside it?** The spec says when a card is *not* safe to erase,
-  and that missing pictures are to be found before cards are erased. A listing that skipped a folder
-  looks just like a missing card, so the cards on either side of a suspected missing card aren't
-  safe until the lead has settled that gap, even if all of their files are stored. Only cards with
-  the very last or next frame wait. If that frame is only on a mirror, the main card doesn't. Should
-  every card that was in the camera then wait?
-- **Should stored files be read back before a card is called safe?** They're checked as they arrive,
-  and not again. If the disk loses one afterward, its card is still called safe. Reading them back
-  would catch that, but takes minutes for each card.
-- **Should the lead look at every card swap that can't be checked?** README.md lists missing cards
-  that go unnoticed. For instance, 9000 on one card and then 3 on another, 12 minutes later, is
-  taken for a reset and two deletions, though 1,001 frames may be missing. Holding the cards at each
-  reset or jump between them would catch these, with many false alarms.
-- **Is a mirror's JPEG enough?** A lost card of RAW files makes no gap if a mirror has their JPEGs.
-- **May assistants see file names?** They do, and names like IMG_0042.JPG show what's missing.
-- **When may pictures be deleted?** The spec doesn't say, and the service may have the only copy. So
-  nothing deletes a file, a wedding or an account, and the disk only fills.
-- **How large is a missing card?** The spec gives no numbers. The ones in README.md are guesses.
-- **Should the lead be able to say that a clock was changed?** A clock that goes back past a reset,
-  or between two cards, can look just like a missing card. For now the times are believed, so the
-  lead may have a false gap to settle, even at a rollover. It can also hide a missing card, if it
-  puts the later card less than 15 minutes before the earlier one.
-
 ## Rules that must always hold
 1. Nobody is told to erase a card unless every file on its listing is stored, with the listed length
    and checksum.
@@ -38,6 +14,11 @@
    both empty.
 
 ## Other rules
+- Nothing is ever deleted: no file, wedding or account.
+- Only the cards with the very last or next frame wait beside a gap. If that frame is only on a
+  mirror, the main card doesn't wait.
+- A card swap that the counters can't check holds nothing back.
+- Capture times are believed, within README.md's limits. The lead can't declare a clock change.
 - A listing has 1 to 50,000 files. An empty one is refused, since an unreadable card looks empty.
 - A wedding has at most 200 crew, 1,000 cards, 200,000 listed files, 200,000 reviews and 16 TiB of
   files. Withdrawn cards count. A file has at most 256 GiB.
