@@ -115,3 +115,27 @@ pub fn Crew.review_first_gap(self, verdict: Str) {
   path = "{@path}/gaps/{@gaps().text_at("gaps.0.id")}/review"
   expect @lead.put(path, json.object().put("verdict", verdict).finish()).status() == 200
 }
+
+pub type Damage = lost | cut_short | garbled
+
+// The paths of the uploaded files on the server's disk.
+pub fn upload_paths() -> List<Text> {
+  scenarios.main_host().edit_disk(disk => {
+    disk.files.keys().filter(path => path.contains("/blobs/") and not disk.files[path].is_empty())
+  })
+}
+
+pub fn damage_file(path: Str, damage: Damage) {
+  scenarios.main_host().edit_disk(disk => {
+    bytes = copy disk.files[path]
+    match damage {
+      :lost => _ = disk.files.swap_remove(path)
+      :cut_short => disk.files[path].truncate(bytes.size / 2)
+      :garbled => disk.files[path] = bytes.map(byte => byte +% 1)
+    }
+  })
+}
+
+pub fn damage_uploads(damage: Damage) {
+  for path in upload_paths() { damage_file(path, damage) }
+}

@@ -1,6 +1,6 @@
 import tasks
 import server/scenarios { power_loss, start }
-import ./helpers { new_crew, picture, Picture, pictures, with_server }
+import ./helpers { Damage, damage_uploads, new_crew, picture, Picture, pictures, with_server }
 
 with scenarios
 
@@ -33,23 +33,6 @@ test "a file that isn't the listed one is refused, and replaces nothing" {
 
     reply = crew.lead.get("{card}/files/0")
     expect if is_stored { reply.body == "the kiss" } else { reply.status() == 404 }
-  })
-}
-
-type Damage = lost | cut_short | garbled
-
-// Damages every uploaded file on the server's disk.
-fn damage_uploads(damage: Damage) {
-  scenarios.main_host().edit_disk(disk => {
-    for path in disk.files.keys() {
-      bytes = copy disk.files[path]
-      if not path.contains("/blobs/") or bytes.is_empty() { continue }
-      match damage {
-        :lost => _ = disk.files.swap_remove(path)
-        :cut_short => disk.files[path].truncate(bytes.size / 2)
-        :garbled => disk.files[path] = bytes.map(byte => byte +% 1)
-      }
-    }
   })
 }
 
