@@ -12,6 +12,9 @@
 7. Only a wedding's crew can see or change anything of it, and only its lead can review a gap.
 8. Two different pictures are never counted as one frame just because they share a counter, or are
    both empty.
+9. Once a picture has failed to come back from the disk, no card that lists it is safe to erase
+   until it has been sent again.
+10. A failed fetch never loses a stored picture.
 
 ## Other rules
 - Nothing is ever deleted: no file, wedding or account.
@@ -29,6 +32,11 @@
   if one has a control character, such as NUL, or has `.` or `..` as a part between `/`, `\` or `;`.
 - A file is stored once for a wedding, so a mirrored card's copies needn't be uploaded. If it's
   sent again, the new copy takes the old one's place, and a fetch at that instant may get 503.
+- A fetch that fails for a passing disk fault counts as damage too, as does one of a range. It
+  doesn't if the caller hangs up or is refused, and never against a copy uploaded after it began.
+- A failed fetch ends only once its failure is saved, or after 5 seconds. It counts meanwhile, and
+  saving it is tried every second. It's forgotten if the server stops before the disk takes a write.
+- An upload that repeats an `idempotency-key` gets the first reply, and so mends nothing.
 - An upload that's longer than listed gets 413, and any other mismatch gets 422.
 - One camera's files are one frame if they share a counter, and either have the same checksum or
   were captured within 2 seconds. So are files that such pairs link. A frame has its earliest time.

@@ -71,6 +71,13 @@ A card is safe to erase once all of its files are stored, unless it's withdrawn 
 lead. It waits while it has the frame just before or after an unreviewed gap of the first two kinds,
 or any gap marked `searching`. A later card can reveal a gap, so list every card before erasing any.
 
+The service doesn't read files back unasked, so **to check a card before erasing it, fetch each of
+its files** to the end, and then ask about the card again. If a stored copy can't be read back
+whole, its fetch gets 503 or breaks off. That file then counts as not stored on every card of the
+wedding that lists it, until it's uploaded again through any of them. The copy is kept, and later
+fetches still try it. If the server was restarted while its disk took no writes, fetch the files
+again.
+
 A search lasts until the lead settles it, or all of its frames are found. If its gap changes before
 then, the old one is listed last, as `outdated`, and still holds its cards.
 
@@ -90,7 +97,8 @@ still for half a range of frames.
 
 In a camera that starts each card at 1, a card that's taken out and later put back can make a false
 gap, from the other card's last frame to where this one goes on. The same listings fit a skipped
-folder, so the gap is reported. Once you know that the card was put back, settle it as `false_alarm`.
+folder, so the gap is reported. Once you know that the card was put back, settle it as
+`false_alarm`.
 
 A failing card leaves empty files. Those are matched to a mirror's only by their counter and a time
 within two seconds, so a mirror with other times may then show a false gap.
@@ -98,17 +106,18 @@ within two seconds, so a mirror with other times may then show a false gap.
 ## What's proved, and what isn't
 Proved, taking the library's store and sign-in on trust:
 - A card's report says that it's safe only if every file on its stored listing has a stored file of
-  that length and checksum. It does say so then, unless the card is withdrawn or held. On every route,
-  the held cards are exactly those described above, beside the gaps that were found.
+  that length and checksum, which isn't marked as damaged. It does say so then, unless the card is
+  withdrawn or held. On every route, the held cards are exactly those described above, beside the
+  gaps that were found.
 - No route removes or edits a listing, or removes a stored file. Only a copy with the same checksum
   can take a file's place.
 - Merging a camera's files into frames leaves no file out, and puts no frame on a card that has no
   file with its counter. If two cards have copies of a file that isn't empty, or files with one
   counter within two seconds, as a RAW and its JPEG are, a frame is on both. No two frames have one
   counter within two seconds.
-- Different pictures with one counter stay different frames. A frame takes its time and its cards
-  only from files that a chain of equal checksums, or of times within two seconds, links together.
-  An empty file's checksum links nothing.
+- Different pictures with one counter stay different frames. Each file is in a frame whose time and
+  cards come only from files that are linked to it, by a chain of equal checksums or of times within
+  two seconds. An empty file's checksum links nothing.
 - Given a camera's frames in order and its last counter:
   - A step from that counter to 0 or 1 is never a gap.
   - Every counter that a rise jumps over is reported, as a gap of the kind in the table. So is every
@@ -132,7 +141,9 @@ Only tested:
   of a wedding's files or reviews. Assistants do see file names, which often show what's missing.
   How long a reply takes isn't hidden.
 - That uploads survive crashes and disk faults, and that sending a damaged file again mends it.
+- That a fetch which the disk fails marks just that copy as damaged, and that no other fetch does.
+  The mark outlasts a restart once it's saved, and counts on every route before then.
 
-Checked at run time: an upload's length and checksum, as it arrives, and the limits in NOTES.md.
-If the disk damages a file later, its card is still called safe, so back up `DATA`. Fetching that
-file fails, and sending it again mends it.
+Checked at run time: an upload's length and checksum, as it arrives, that only a new copy clears a
+mark of damage, and the limits in NOTES.md. If the disk damages a file that nobody fetches, its card
+is still called safe, so back up `DATA`.

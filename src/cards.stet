@@ -8,6 +8,7 @@ import server/private_rows { Private }
 import server/verbs { Verbs }
 import ./access { Viewer }
 import ./counters { Counter }
+import ./damage
 import ./erasing { CardReport }
 import ./paging
 import ./state {
@@ -119,7 +120,7 @@ fn withdraw(caller: SignedIn<Text>, request: Request, wedding: Str, card: Str) -
 data Cards is Json { cards: List<CardReport> }
 
 fn list(caller: SignedIn<Text>, request: Request, wedding: Str) -> Cards {
-  database.read(request, state => {
+  damage.read(request, state => {
     viewer = access.viewer_for(state, caller, wedding, :see_cards)
     held = erasing.held_labels(survey.findings(state, viewer))
     var cards = List<CardReport>()
@@ -133,7 +134,7 @@ fn list(caller: SignedIn<Text>, request: Request, wedding: Str) -> Cards {
 }
 
 fn show(caller: SignedIn<Text>, request: Request, wedding: Str, card: Str) -> CardReport {
-  database.read(request, state => {
+  damage.read(request, state => {
     viewer = access.viewer_for(state, caller, wedding, :see_cards)
     row = error.found(state.cards.get(viewer.key(card)))
     held = erasing.held_labels(survey.findings(state, viewer))
@@ -159,13 +160,13 @@ fn list_files(
   card: Str,
   wanted: WantedFiles,
 ) -> FilePage {
-  database.read(request, state => {
+  damage.read(request, state => {
     viewer = access.viewer_for(state, caller, wedding, :see_cards)
     row = error.found(state.cards.get(viewer.key(card)))
     files = viewer.open(row).files
     page = paging.page(files.size, wanted.from, wanted.limit, number => {
       file = files[number]
-      stored = uploads.stored_copy(state, viewer, file) is not none
+      stored = uploads.is_stored(state, viewer, file)
       if wanted.stored is some(is_wanted) and is_wanted != stored { return none }
       FileView { number, name: file.name, length: file.length, sha256: file.sha256, stored }
     })

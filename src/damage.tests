@@ -90,6 +90,17 @@ test "a caller who hangs up or is refused changes nothing" {
   })
 }
 
+test "a caller may hang up at any moment" {
+  with_server(() => {
+    crew = new_crew()
+    card = crew.store_card("A1", [large_picture(200_000)])
+    _ = simulate(only: [:cancel, :slow], () => crew.lead.get("{card}/files/0"))
+
+    wait(1m)
+    expect_to_upload(crew, card, [])
+  })
+}
+
 type Interruption = stops_reading | logs_out | leaves_crew | shutdown
 
 test "a fetch that's cut off for any reason but the disk changes nothing" {
@@ -267,5 +278,45 @@ test "whatever the disk does, a card is safe just if its picture came back, and 
 
     expect_to_upload(crew, card, if reply.body == file.contents { [] } else { [0] })
     expect crew.lead.get("{card}/files/0").body == file.contents
+  })
+}
+
+// This runs many times, with a crash, a power loss or a disk fault at each write in turn.
+test "whatever fails, a card isn't safe after a failed fetch unless a new copy is stored" {
+  with_server(() => {
+    (crew, file) = (new_crew(), picture(1, 0))
+    card = crew.store_card("A1", [file])
+    damage_uploads(:lost)
+    ((reply, took), _) = simulate(
+      () => tasks.all(
+        () => {
+          began = Clock.monotonic()
+          (crew.lead.get("{card}/files/0"), Clock.monotonic() - began)
+        },
+        () => crew.upload(card, 0, file.contents),
+      )
+    )
+
+    power_loss()
+    start([])
+
+    // After 5 s the server replies anyway. A disk that took no write until a crash has no record.
+    if reply.end is :status(503) and took < 5s and crew.is_safe(card) {
+      expect crew.lead.get("{card}/files/0").body == file.contents
+    }
+  })
+}
+
+test "a fetch breaks off only once its failure is saved" {
+  with_server(() => {
+    crew = new_crew()
+    card = crew.store_card("A1", [large_picture(1_000_000)])
+    flip_bit()
+    set_disk_fault(:slow(2s))
+    expect crew.lead.get("{card}/files/0").end is :truncated
+    power_loss()
+    set_disk_fault(:ok)
+    start([])
+    expect_to_upload(crew, card, [0])
   })
 }

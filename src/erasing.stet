@@ -25,6 +25,7 @@ spec fn is_stored(state: State, viewer: Viewer, listed: ListedFile) -> Bool {
     and viewer.sees(row) is some(file)
     and file.blob.size == listed.length
     and file.sha256 == listed.sha256
+    and state.damaged.row(viewer.key(listed.sha256)) is none
 }
 
 pub fn report(state: State, viewer: Viewer, id: Str, card: Card, held: Set<Text>) -> CardReport {
@@ -61,7 +62,7 @@ fn count_unstored(state: State, viewer: Viewer, files: [ListedFile]) -> Size {
 
   var count: Size = 0
   for listed in files {
-    if uploads.stored_copy(state, viewer, listed) is none { count += 1 }
+    if not uploads.is_stored(state, viewer, listed) { count += 1 }
   }
 
   count

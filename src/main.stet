@@ -14,6 +14,7 @@ import ./access
 import ./accounts
 import ./cameras
 import ./cards
+import ./damage
 import ./reviews
 import ./state { database, store_options }
 import ./uploads
@@ -52,7 +53,7 @@ fn main() {
 
   // Check the settings first, since opening the data may upgrade it, and that can't be undone.
   http_config.validate(host)
-  with saved_state.Store = database.open(store_options) {
+  with saved_state.Store = database.open(store_options), damage.Unsaved = damage.Queue() {
     cores.each(config.core_count(port), _ => {
       http.serve(
         host,

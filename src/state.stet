@@ -65,6 +65,9 @@ pub type State {
   // By checksum.
   pub files: store.Table<(Text, Text), Private<File>> = store.Table(),
 
+  // The checksums of the files whose present copy has failed to come back from the disk.
+  pub damaged: store.Table<(Text, Text), ()> = store.Table(),
+
   // By camera name, for the cameras whose lead has said where they roll over.
   pub last_counters: store.Table<(Text, Text), Private<LastCounter>> = store.Table(),
 
@@ -103,7 +106,7 @@ pub State is saved_state.Stored {
 
   fn rules(before: State, after: State, edit tx: Tx) {
     // A new table won't compile until it's listed here.
-    State { weddings, crew, cards, withdrawals, files, last_counters, reviews } = after
+    State { weddings, crew, cards, withdrawals, files, damaged, last_counters, reviews } = after
 
     weddings_stay = weddings.all_old_rows(before.weddings, _ => false)
     kept_weddings_stay = tx.keeps_rule("a wedding is never removed or replaced", weddings_stay)
@@ -155,6 +158,13 @@ pub State is saved_state.Stored {
 
     kept_photographers_upload = tx.keeps_rule("only photographers upload", photographers_upload)
     proved require kept_photographers_upload
+
+    tx.guard_rule(
+      "only a new copy mends a damaged file",
+      damaged.all_changes(before.damaged, (key, _, _) => {
+        damaged.has(key) or files.get(key) != before.files.get(key)
+      }),
+    )
 
     lead_sets_cameras = last_counters.all_changes(before.last_counters, ((wedding, _), _, _) => {
       before.role(wedding, tx.user_id) == :lead

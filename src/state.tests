@@ -10,6 +10,8 @@ fn is_allowed(user_id: Str, make_edit: fn(edit State)) -> Bool {
   before.cards.insert(("w", "c"), card("A1"))
   before.withdrawals.insert(("w", "c"), Private("w", Moment.epoch()))
   store_file(edit before, "vows")
+  before.damaged.insert(file_key("vows"), ())
+  before.damaged.insert(file_key("cake"), ())
   var after = copy before, tx = saved_state.fake_tx(user_id, Moment.epoch())
   make_edit(edit after)
   saved_state.run_rules(before, after, edit tx)
@@ -81,6 +83,14 @@ test "only photographers upload" {
   user = each("lead", "photographer", "assistant", "stranger")
   allowed = is_allowed(user, state => store_file(edit state, "cake"))
   expect allowed == (user is "lead" | "photographer")
+}
+
+test "only a new copy mends a damaged file" {
+  expect not is_allowed("lead", state => state.damaged.remove(file_key("vows")))
+  expect is_allowed("lead", state => {
+    store_file(edit state, "cake")
+    state.damaged.remove(file_key("cake"))
+  })
 }
 
 test "only the lead sets up a camera" {

@@ -3,6 +3,7 @@
 // port in PORT, and its address in URL.
 import codec
 import exec
+import io
 import json { Json }
 import settings
 import sha256
@@ -98,6 +99,18 @@ fn main() {
   fetch = web.Request { max_body: raw.size }
   if api.request("/weddings/{wedding}/cards/{card}/files/0", fetch).body != raw {
     panic("the file came back changed")
+  }
+
+  // Once it has failed to come back, even a kill doesn't make its card safe.
+  for name in io.list_names("data/blobs") {
+    if not name.starts_with("-") { io.remove("data/blobs/{name}") }
+  }
+
+  _ = api.request("/weddings/{wedding}/cards/{card}/files/0", fetch) catch _ {}
+  _ = exec.stop(server, :kill, 0s)
+  server = start()
+  if api.get_json<Card>("/weddings/{wedding}/cards/{card}").safe_to_erase {
+    panic("the card is safe to erase, though its file is lost")
   }
 
   try_largest_wedding(api, card_count: 4, camera_count: 1, step: 2)
