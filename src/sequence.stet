@@ -66,10 +66,6 @@ proof fn order_is_ignored(
   claim keeps_apart(moved_frames, moved_files)
 
   prove every group: Set<Sighting> {
-    if stands_apart(group, moved_files) { stands_apart(group, files) }
-  }
-
-  prove every group: Set<Sighting> {
     every frame in frames {
       if is_made_from(frame, group, files) { is_made_from(frame, group, moved_files) }
     }
