@@ -20,6 +20,7 @@ fn set_up_routes(crew: Crew) -> List<Route> {
     ("GET", "{w}/cards", "", :assistant, 200),
     ("GET", card, "", :assistant, 200),
     ("GET", "{card}/files", "", :assistant, 200),
+    ("GET", "{w}/roll", "", :assistant, 200),
     ("GET", "{card}/files/0", "", :photographer, 200),
     ("GET", "{w}/cameras", "", :photographer, 200),
     ("GET", "{w}/cameras/R5-001/frames", "", :photographer, 200),
@@ -28,6 +29,7 @@ fn set_up_routes(crew: Crew) -> List<Route> {
     ("POST", "{w}/cards", listing("A2", [picture(4, 20)]), :photographer, 201),
     ("PUT", "{w}/gaps/{gap}/review", `{"verdict":"lost"}`, :lead, 200),
     ("PUT", "{w}/cameras/R5-001", `{"last_counter":9999}`, :lead, 204),
+    ("POST", "{w}/roll", `{"cards":[{"label":"B2","holder":"Bo"}]}`, :lead, 200),
     ("POST", "{card}/withdraw", "", :lead, 204),
     ("POST", "{w}/crew", `{"name":"spare","role":"photographer"}`, :lead, 200),
     ("DELETE", "{w}/crew/{spare}", "", :lead, 204),

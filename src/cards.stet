@@ -36,7 +36,7 @@ type Hex = Text where state.is_checksum(it.lower_ascii()), "must be 64 hexadecim
 type CaptureTime = Moment
   where time.min_millis <= it.ms() <= time.max_millis, "must be in the years 0 to 9999"
 
-type CameraName = Name
+pub type CameraName = Name
   where fits_in_path(state.camera_name(it)),
     "can't have a control character, or a part that's . or .."
 

@@ -54,6 +54,13 @@ pub fn pictures(first: Int, last: Int, from_second: Int = 0) -> List<Picture> {
   List.filled_by(last - first + 1, i => picture(first + i, from_second + 3 * i))
 }
 
+// One camera's frames from `first` to `last`. Frame N is shot at second 3 × N.
+pub fn from_camera(camera: Str, first: Int, last: Int) -> List<Picture> {
+  pictures(first, last, 3 * first).map(file => {
+    Picture { ..file, camera, contents: "{camera}'s {file.contents}" }
+  })
+}
+
 data SentShot { camera: Text, captured_at: Moment, counter: Int }
 data SentFile { name: Text, length: Int, sha256: Text, shot: SentShot }
 data SentCard is Json { label: Text, files: List<SentFile> }
@@ -115,6 +122,26 @@ pub fn Crew.review_first_gap(self, verdict: Str) {
   path = "{@path}/gaps/{@gaps().text_at("gaps.0.id")}/review"
   expect @lead.put(path, json.object().put("verdict", verdict).finish()).status() == 200
 }
+
+pub data SentEntry { label: Text, holder: Text, camera: Text? }
+data SentRoll is Json { cards: List<SentEntry> }
+
+pub fn entry(label: Str, camera: Str?, holder: Str = "Bo") -> SentEntry {
+  SentEntry { label, holder, camera }
+}
+
+pub fn Crew.enter(self, cards: [SentEntry]) -> Reply {
+  @lead.post("{@path}/roll", json.encode(SentRoll { cards }))
+}
+
+pub fn Crew.roll(self) -> Reply { @assistant.get("{@path}/roll") }
+
+pub fn Crew.statuses(self) -> List<Text> {
+  roll = @roll()
+  List.filled_by(roll.int_at("cards.size"), i => roll.text_at("cards.{i}.status"))
+}
+
+pub fn Crew.is_roll_complete(self) -> Bool { @roll().json_at("complete") == "true" }
 
 pub type Damage = lost | cut_short | garbled
 

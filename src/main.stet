@@ -16,6 +16,7 @@ import ./cameras
 import ./cards
 import ./damage
 import ./reviews
+import ./roll
 import ./state { database, store_options }
 import ./uploads
 import ./weddings
@@ -35,6 +36,7 @@ fn add_routes(edit router: http.Router<Text>) {
   uploads.add_routes(edit router)
   cameras.add_routes(edit router)
   reviews.add_routes(edit router)
+  roll.add_routes(edit router)
   router.health("/healthz", () => true)
 }
 

@@ -2,7 +2,7 @@
 import server/access_test { Customer }
 import server/request_search
 import server/scenarios { anonymous }
-import ./helpers { new_crew, Picture, sign_up, with_server }
+import ./helpers { entry, new_crew, Picture, sign_up, with_server }
 
 with scenarios
 
@@ -60,13 +60,15 @@ fn set_up_customer(name: Str) -> Customer {
     Picture { ..file, contents: "{name}'s cake", counter: 500, second: 900 },
   ])
 
+  _ = crew.enter([entry("{name} 3", name, holder: name)])
+
   // These cover the routes that are added later, too.
   under = "/weddings/:wedding"
   card_reads = "{under}/crew {under}/cards {under}/cards/:card {under}/cards/:card/files"
   Customer {
     people: [crew.lead, crew.photographer, crew.assistant],
     refused: [
-      (crew.assistant, "GET {under}/* except {card_reads}"),
+      (crew.assistant, "GET {under}/* except {card_reads} {under}/roll"),
       (crew.assistant, "POST PUT PATCH DELETE {under}/*"),
     ],
     leavers: [(spare, crew.lead.new_request("DELETE", "{crew.path}/crew/{spare_id}", ""))],

@@ -49,6 +49,9 @@ pub type Note = Text where it.size <= 2_000
 pub data Subject { camera: Text, gap: Gap }
 pub data Review { verdict: Verdict, note: Note, reviewed_at: Moment, subject: Subject? = none }
 
+// A card that went out, on the lead's roll.
+pub data Entry { label: Name, holder: Name, camera: Text? }
+
 // Every key begins with a wedding's id, which is also the owner of every `Private` row.
 pub type State {
   pub weddings: store.Table<Text, Private<Wedding>> = store.Table(),
@@ -73,6 +76,9 @@ pub type State {
 
   // By gap id.
   pub reviews: store.Table<(Text, Text), Private<Review>> = store.Table(),
+
+  // By entry id.
+  pub roll: store.Table<(Text, Text), Private<Entry>> = store.Table(),
 }
 
 pub State is store.Tables
@@ -106,7 +112,8 @@ pub State is saved_state.Stored {
 
   fn rules(before: State, after: State, edit tx: Tx) {
     // A new table won't compile until it's listed here.
-    State { weddings, crew, cards, withdrawals, files, damaged, last_counters, reviews } = after
+    State { weddings, crew, cards, withdrawals, files, damaged, last_counters, reviews, roll } =
+      after
 
     weddings_stay = weddings.all_old_rows(before.weddings, _ => false)
     kept_weddings_stay = tx.keeps_rule("a wedding is never removed or replaced", weddings_stay)
@@ -187,5 +194,13 @@ pub State is saved_state.Stored {
       }),
       message: "This wedding has too many reviews.",
     )
+
+    lead_keeps_roll = roll.all_changes(before.roll, ((wedding, _), _, new_row) => {
+      before.role(wedding, tx.user_id) == :lead and new_row is not none
+    })
+
+    kept_lead_keeps_roll =
+      tx.keeps_rule("only the lead changes the roll, and no entry is removed", lead_keeps_roll)
+    proved require kept_lead_keeps_roll
   }
 }

@@ -9,6 +9,7 @@ fn is_allowed(user_id: Str, make_edit: fn(edit State)) -> Bool {
   for role in Role.all { before.crew.insert(("w", role.name), role) }
   before.cards.insert(("w", "c"), card("A1"))
   before.withdrawals.insert(("w", "c"), Private("w", Moment.epoch()))
+  before.roll.insert(("w", "e"), entry("A1"))
   store_file(edit before, "vows")
   before.damaged.insert(file_key("vows"), ())
   before.damaged.insert(file_key("cake"), ())
@@ -20,6 +21,10 @@ fn is_allowed(user_id: Str, make_edit: fn(edit State)) -> Bool {
 
 fn card(label: Name) -> Private<Card> {
   Private("w", Card { label, listed_by: "lead", listed_at: Moment.epoch(), files: Frozen.of([]) })
+}
+
+fn entry(label: Name) -> Private<Entry> {
+  Private("w", Entry { label, holder: "Bo", camera: none })
 }
 
 fn file(contents: Str) -> Private<File> { Private("w", attachments.fake_file(contents)) }
@@ -113,4 +118,10 @@ test "a wedding has no more reviews than it may have files" {
   allowed =
     is_allowed("lead", state => for i in 0..count { state.reviews.put(("w", "{i}"), review()) })
   expect allowed == (count == 200_000)
+}
+
+test "only the lead changes the roll, and no entry is removed" {
+  (user, id) = (each("lead", "photographer", "assistant", "stranger"), each("e", "new"))
+  expect is_allowed(user, state => state.roll.put(("w", id), entry("B1"))) == (user == "lead")
+  expect not is_allowed(user, state => state.roll.remove(("w", "e")))
 }

@@ -1,0 +1,82 @@
+// The routes for the roll of the cards that went out.
+import error
+import json { Json }
+import unicode
+import server/http { Request, Response, SignedIn }
+import server/private_rows { Private }
+import server/verbs { Verbs }
+import ./access { Viewer }
+import ./cards { CameraName }
+import ./roll_call { Listing, Status }
+import ./state { camera_name, database, Entry, Name, State }
+
+const max_entries = 1_000
+
+pub fn add_routes(edit router: http.Router<Text>) {
+  router.with(http.Options { max_body: 32 << 20, cpu: 5s }, group => {
+    group.write("POST /weddings/:wedding/roll", enter)
+  })
+
+  router.read("GET /weddings/:wedding/roll", show)
+}
+
+data EntryView { id: Text, label: Text, holder: Text, camera: Text?, status: Status }
+EntryView is Json { writes_null = true }
+
+fn entry_view(id: Str, entry: Entry, listings: [Listing]) -> EntryView {
+  status = roll_call.status(entry, listings)
+  EntryView { id, label: entry.label, holder: entry.holder, camera: entry.camera, status }
+}
+
+data RollView is Json { cards: List<EntryView>, not_on_roll: List<Text>, complete: Bool }
+
+fn view(state: State, viewer: Viewer) -> RollView {
+  listings = roll_call.listings(state, viewer)
+  views = roll_call.entries(state, viewer).map(((id, entry)) => entry_view(id, entry, listings))
+  label_keys = Set.of(views.map(entry => unicode.name_key(entry.label)))
+  var not_on_roll = List<Text>()
+  for one in listings {
+    if one.is_current and not label_keys.has(one.label_key) { not_on_roll.push(one.label) }
+  }
+
+  complete = not views.is_empty() and not views.any(entry => entry.status.is_outstanding)
+  RollView { cards: views, not_on_roll, complete }
+}
+
+fn show(caller: SignedIn<Text>, request: Request, wedding: Str) -> RollView {
+  database.read(request, state => {
+    view(state, access.viewer_for(state, caller, wedding, :see_cards))
+  })
+}
+
+data NewEntry { label: Name, holder: Name, camera: CameraName? }
+
+type NewEntries = List<NewEntry>
+  where not it.is_empty() and has_different_labels(it),
+    "must have one or more cards, with different labels"
+
+fn has_different_labels(entries: [NewEntry]) -> Bool {
+  Set.of(entries.map(entry => unicode.name_key(entry.label))).size == entries.size
+}
+
+data NewCards is Json { cards: NewEntries }
+
+fn enter(caller: SignedIn<Text>, request: Request, wedding: Str, new: NewCards) -> Response {
+  database.write(request, caller, (state, tx) => {
+    viewer = access.writer_for(state, tx, wedding, :manage)
+    ids = Map.of(roll_call.entries(state, viewer), ((id, entry)) => {
+      (unicode.name_key(entry.label), id)
+    })
+
+    for NewEntry { label, holder, camera } in new.cards {
+      id = ids.get(unicode.name_key(label)) else tx.new_id()
+      entry = Entry { label, holder, camera: camera.map(name => camera_name(name)) }
+      state.roll.put(viewer.key(id), Private(wedding, entry))
+      if state.roll.count_under(wedding) > max_entries {
+        fail error.conflict("a roll can have {max_entries} cards", code: "over_quota")
+      }
+    }
+
+    http.json_of(200, view(state, viewer))
+  })
+}

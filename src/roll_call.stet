@@ -1,0 +1,47 @@
+// Compares the roll of the cards that went out with the listings that have come in. That's done
+// afresh each time, so it doesn't matter whether a card is entered or listed first.
+import json { Json }
+import unicode
+import ./access { Viewer }
+import ./state { Card, Entry, State }
+
+// What the roll needs to know of a card's listing.
+pub data Listing { label: Text, label_key: Text, cameras: Set<Text>, is_current: Bool }
+
+// In the order that they were listed, with the withdrawn ones.
+pub fn listings(state: State, viewer: Viewer) -> List<Listing> {
+  state.cards.all().under(viewer.wedding()).to_list().map(((key, row)) => {
+    listing_of(viewer.open(row), is_current: not state.withdrawals.has(key))
+  })
+}
+
+fn listing_of(card: Card, is_current: Bool) -> Listing {
+  var cameras = Set<Text>()
+  for file in card.files {
+    if file.shot is some(shot) { cameras.add(shot.camera) }
+  }
+
+  Listing { label: card.label, label_key: unicode.name_key(card.label), cameras, is_current }
+}
+
+// Each with its id, in the order that they were first entered.
+pub fn entries(state: State, viewer: Viewer) -> List<(Text, Entry)> {
+  state.roll.all().under(viewer.wedding()).to_list().map(((key, row)) => (key.1, viewer.open(row)))
+}
+
+pub table Status | is_outstanding: Bool {
+  handed_in      | false
+  wrong_camera   | true
+  out            | true
+}
+
+pub Status is Json { handed_in as "in" }
+
+pub fn status(entry: Entry, all_listings: [Listing]) -> Status {
+  label_key = unicode.name_key(entry.label)
+  own = all_listings.first_where(one => one.is_current and one.label_key == label_key)
+    else return :out
+
+  if entry.camera is some(camera) and not own.cameras.has(camera) { return :wrong_camera }
+  :handed_in
+}
