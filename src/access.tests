@@ -1,5 +1,5 @@
 import server/scenarios
-import ./helpers { Crew, listing, new_crew, picture, sign_up, with_server }
+import ./helpers { Crew, entry, listing, new_crew, picture, sign_up, with_server }
 
 with scenarios
 
@@ -13,6 +13,7 @@ fn set_up_routes(crew: Crew) -> List<Route> {
   gap = crew.gaps().text_at("gaps.0.id")
   _ = sign_up("spare")
   spare = crew.set_role("spare", "assistant").text_at("id")
+  _ = crew.enter([entry("B1", none)])
   w = crew.path
 
   rows: List<(Text, Text, Text, Role, Int)> = [
@@ -30,6 +31,7 @@ fn set_up_routes(crew: Crew) -> List<Route> {
     ("PUT", "{w}/gaps/{gap}/review", `{"verdict":"lost"}`, :lead, 200),
     ("PUT", "{w}/cameras/R5-001", `{"last_counter":9999}`, :lead, 204),
     ("POST", "{w}/roll", `{"cards":[{"label":"B2","holder":"Bo"}]}`, :lead, 200),
+    ("PUT", crew.entry_path(0), `{"verdict":"lost"}`, :lead, 200),
     ("POST", "{card}/withdraw", "", :lead, 204),
     ("POST", "{w}/crew", `{"name":"spare","role":"photographer"}`, :lead, 200),
     ("DELETE", "{w}/crew/{spare}", "", :lead, 204),

@@ -141,6 +141,15 @@ pub fn Crew.statuses(self) -> List<Text> {
   List.filled_by(roll.int_at("cards.size"), i => roll.text_at("cards.{i}.status"))
 }
 
+// The path of the entry at that place on the roll, from 0.
+pub fn Crew.entry_path(self, place: Int) -> Text {
+  "{@path}/roll/{@roll().text_at("cards.{place}.id")}"
+}
+
+pub fn Crew.give_verdict(self, place: Int, verdict: Str, note: Str = "") -> Reply {
+  @lead.put(@entry_path(place), json.object().put("verdict", verdict).put("note", note).finish())
+}
+
 pub fn Crew.is_roll_complete(self) -> Bool { @roll().json_at("complete") == "true" }
 
 pub type Damage = lost | cut_short | garbled

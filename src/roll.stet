@@ -8,7 +8,7 @@ import server/verbs { Verbs }
 import ./access { Viewer }
 import ./cards { CameraName }
 import ./roll_call { Listing, Status }
-import ./state { camera_name, database, Entry, Name, State }
+import ./state { camera_name, database, Entry, Excuse, Name, Note, RollVerdict, State }
 
 const max_entries = 1_000
 
@@ -18,14 +18,16 @@ pub fn add_routes(edit router: http.Router<Text>) {
   })
 
   router.read("GET /weddings/:wedding/roll", show)
+  router.write("PUT /weddings/:wedding/roll/:entry", give_verdict)
 }
 
-data EntryView { id: Text, label: Text, holder: Text, camera: Text?, status: Status }
+data EntryView { id: Text, label: Text, holder: Text, camera: Text?, status: Status, note: Text }
 EntryView is Json { writes_null = true }
 
 fn entry_view(id: Str, entry: Entry, listings: [Listing]) -> EntryView {
   status = roll_call.status(entry, listings)
-  EntryView { id, label: entry.label, holder: entry.holder, camera: entry.camera, status }
+  note = if status is :unused | :lost and entry.excuse is some(excuse) { excuse.note } else { "" }
+  EntryView { id, label: entry.label, holder: entry.holder, camera: entry.camera, status, note }
 }
 
 data RollView is Json { cards: List<EntryView>, not_on_roll: List<Text>, complete: Bool }
@@ -78,5 +80,29 @@ fn enter(caller: SignedIn<Text>, request: Request, wedding: Str, new: NewCards) 
     }
 
     http.json_of(200, view(state, viewer))
+  })
+}
+
+data NewVerdict is Json { verdict: RollVerdict, note: Note = "" }
+
+fn give_verdict(
+  caller: SignedIn<Text>,
+  request: Request,
+  wedding: Str,
+  entry: Str,
+  new: NewVerdict,
+) -> Response {
+  database.write(request, caller, (state, tx) => {
+    viewer = access.writer_for(state, tx, wedding, :manage)
+    row = error.found(state.roll.get(viewer.key(entry)))
+    (saved, listings) = (viewer.open(row), roll_call.listings(state, viewer))
+    if roll_call.status(saved, listings) is :handed_in | :wrong_camera {
+      fail error.conflict("a card is listed under that label", code: "card_is_listed")
+    }
+
+    excuse = Excuse { id: tx.new_id(), verdict: new.verdict, note: new.note }
+    excused = Entry { ..saved, excuse }
+    state.roll.put(viewer.key(entry), Private(wedding, excused))
+    http.json_of(200, entry_view(entry, excused, listings))
   })
 }

@@ -1,4 +1,5 @@
-import server/scenarios { power_loss, start }
+import tasks
+import server/scenarios { kill, move_clock, power_loss, start }
 import ./helpers { entry, from_camera, new_crew, pictures, sign_up, with_server }
 
 with scenarios
@@ -90,6 +91,13 @@ test "a wedding has no roll until the lead enters a good one" {
     for (client, status) in [(crew.photographer, 403), (crew.assistant, 403), (stranger, 404)] {
       body = `{"cards":[{"label":"C1","holder":"Bo"}]}`
       expect client.post("{crew.path}/roll", body).status() == status
+      expect client.put(crew.entry_path(0), `{"verdict":"lost"}`).status() == status
+    }
+
+    other = new_crew("cy")
+    others_id = other.enter([entry("B1", "R5")]).text_at("cards.0.id")
+    for id in ["unknown", others_id] {
+      expect crew.lead.put("{crew.path}/roll/{id}", `{"verdict":"lost"}`).status() == 404
     }
 
     expect crew.roll().body == entered.body
@@ -107,5 +115,76 @@ test "a roll has at most 1,000 entries" {
     refused = crew.enter([entry("0", "Z9"), cards[1_000]])
     expect refused.status() == 409 and refused.contains("over_quota")
     expect crew.roll().body == full.body
+  })
+}
+
+test "the lead's verdict settles an entry, until it's entered again" {
+  with_server(() => {
+    crew = new_crew()
+    _ = crew.enter([entry("A1", "R5")])
+    unused = crew.lead.put(crew.entry_path(0), `{"verdict":"unused"}`)
+    expect unused.text_at("status") == "unused" and unused.text_at("note") == ""
+    expect crew.is_roll_complete()
+
+    lost = crew.give_verdict(0, "lost", "x".repeat(2_000))
+    expect lost.text_at("status") == "lost" and lost.text_at("note").size == 2_000
+    expect crew.give_verdict(0, "lost", "x".repeat(2_001)).status() == 400
+    for bad in ["in", "out", "searching"] { expect crew.give_verdict(0, bad).status() == 400 }
+    power_loss()
+    start([])
+    expect crew.roll().json_at("cards.0") == lost.body
+
+    again = crew.enter([entry("A1", "R5")])
+    expect again.text_at("cards.0.status") == "out" and again.text_at("cards.0.note") == ""
+  })
+}
+
+test "a listing ends an earlier verdict for good, even if the clock has been set back" {
+  with_server(() => {
+    crew = new_crew()
+    _ = crew.enter([entry("A1", "R5")])
+    expect crew.give_verdict(0, "lost", "in the lake").status() == 200
+    kill()
+    move_clock(-1h)
+    start([])
+
+    card = crew.list_card("a1", from_camera(each("R5", "Z9"), 1, 1))
+    refused = crew.give_verdict(0, "unused")
+    expect refused.status() == 409 and refused.contains("card_is_listed")
+    expect crew.lead.post("{card}/withdraw", "").status() == 204
+    expect crew.statuses() == ["out"] and crew.roll().text_at("cards.0.note") == ""
+
+    move_clock(-1h)
+    expect crew.give_verdict(0, "unused").status() == 200 and crew.statuses() == ["unused"]
+  })
+}
+
+test "a verdict that races its card's listing never outlasts it" {
+  with_server(() => {
+    crew = new_crew()
+    _ = crew.enter([entry("A1", "R5")])
+    path = crew.entry_path(0)
+    (card, status) = simulate(
+      only: [],
+      () => tasks.all(
+        () => crew.list_card("A1", from_camera("R5", 1, 1)),
+        () => crew.lead.put(path, `{"verdict":"lost"}`).status(),
+      ),
+    )
+
+    expect status is 200 | 409 and crew.statuses() == ["in"]
+    expect crew.lead.post("{card}/withdraw", "").status() == 204
+    expect crew.statuses() == ["out"]
+  })
+}
+
+test "a label that's entered twice at once has one entry" {
+  with_server(() => {
+    (crew, labels) = (new_crew(), ["a1", " A1"])
+    ids = simulate(only: [], () => tasks.map_index(2, i => {
+      crew.enter([entry(labels[i], none)]).text_at("cards.0.id")
+    }))
+
+    expect ids[0] == ids[1] and crew.statuses() == ["out"]
   })
 }

@@ -6,22 +6,22 @@ import ./access { Viewer }
 import ./state { Card, Entry, State }
 
 // What the roll needs to know of a card's listing.
-pub data Listing { label: Text, label_key: Text, cameras: Set<Text>, is_current: Bool }
+pub data Listing { id: Text, label: Text, label_key: Text, cameras: Set<Text>, is_current: Bool }
 
 // In the order that they were listed, with the withdrawn ones.
 pub fn listings(state: State, viewer: Viewer) -> List<Listing> {
   state.cards.all().under(viewer.wedding()).to_list().map(((key, row)) => {
-    listing_of(viewer.open(row), is_current: not state.withdrawals.has(key))
+    listing_of(key.1, viewer.open(row), is_current: not state.withdrawals.has(key))
   })
 }
 
-fn listing_of(card: Card, is_current: Bool) -> Listing {
+fn listing_of(id: Str, card: Card, is_current: Bool) -> Listing {
   var cameras = Set<Text>()
   for file in card.files {
     if file.shot is some(shot) { cameras.add(shot.camera) }
   }
 
-  Listing { label: card.label, label_key: unicode.name_key(card.label), cameras, is_current }
+  Listing { id, label: card.label, label_key: unicode.name_key(card.label), cameras, is_current }
 }
 
 // Each with its id, in the order that they were first entered.
@@ -32,6 +32,8 @@ pub fn entries(state: State, viewer: Viewer) -> List<(Text, Entry)> {
 pub table Status | is_outstanding: Bool {
   handed_in      | false
   wrong_camera   | true
+  unused         | false
+  lost           | false
   out            | true
 }
 
@@ -39,9 +41,16 @@ pub Status is Json { handed_in as "in" }
 
 pub fn status(entry: Entry, all_listings: [Listing]) -> Status {
   label_key = unicode.name_key(entry.label)
-  own = all_listings.first_where(one => one.is_current and one.label_key == label_key)
-    else return :out
+  if all_listings.first_where(one => one.is_current and one.label_key == label_key) is some(own) {
+    if entry.camera is some(camera) and not own.cameras.has(camera) { return :wrong_camera }
+    return :handed_in
+  }
 
-  if entry.camera is some(camera) and not own.cameras.has(camera) { return :wrong_camera }
-  :handed_in
+  // A card that has turned up since is no longer lost or unused, even if its listing is withdrawn.
+  excuse = entry.excuse else return :out
+  if all_listings.any(one => one.label_key == label_key and one.id > excuse.id) { return :out }
+  match excuse.verdict {
+    :unused => :unused
+    :lost => :lost
+  }
 }

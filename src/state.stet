@@ -49,8 +49,13 @@ pub type Note = Text where it.size <= 2_000
 pub data Subject { camera: Text, gap: Gap }
 pub data Review { verdict: Verdict, note: Note, reviewed_at: Moment, subject: Subject? = none }
 
+// Why the lead has stopped waiting for a card. `id` comes from `tx.new_id`, as a card's does, so it
+// shows which cards were listed later, even if the clock has been set back.
+pub type RollVerdict = unused | lost
+pub data Excuse { id: Text, verdict: RollVerdict, note: Note }
+
 // A card that went out, on the lead's roll.
-pub data Entry { label: Name, holder: Name, camera: Text? }
+pub data Entry { label: Name, holder: Name, camera: Text?, excuse: Excuse? = none }
 
 // Every key begins with a wedding's id, which is also the owner of every `Private` row.
 pub type State {
