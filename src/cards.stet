@@ -11,6 +11,7 @@ import ./counters { Counter }
 import ./damage
 import ./erasing { CardReport }
 import ./paging
+import ./roll_call
 import ./state {
   Card, database, FileName, Length, ListedFile, max_files_per_wedding, Name, Shot, State,
 }
@@ -123,10 +124,11 @@ fn list(caller: SignedIn<Text>, request: Request, wedding: Str) -> Cards {
   damage.read(request, state => {
     viewer = access.viewer_for(state, caller, wedding, :see_cards)
     held = erasing.held_labels(survey.findings(state, viewer))
+    holds = roll_call.holds(state, viewer)
     var cards = List<CardReport>()
     for row in state.cards.all().under(wedding) {
       stored = row.value()
-      cards.push(erasing.report(state, viewer, row.key().1, viewer.open(stored), held))
+      cards.push(erasing.report(state, viewer, row.key().1, viewer.open(stored), held, holds))
     }
 
     Cards { cards }
@@ -138,7 +140,7 @@ fn show(caller: SignedIn<Text>, request: Request, wedding: Str, card: Str) -> Ca
     viewer = access.viewer_for(state, caller, wedding, :see_cards)
     row = error.found(state.cards.get(viewer.key(card)))
     held = erasing.held_labels(survey.findings(state, viewer))
-    erasing.report(state, viewer, card, viewer.open(row), held)
+    erasing.report(state, viewer, card, viewer.open(row), held, roll_call.holds(state, viewer))
   })
 }
 

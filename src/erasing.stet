@@ -1,6 +1,7 @@
 // Decides whether a card is safe to erase.
 import json { Json }
 import ./access { Viewer }
+import ./roll_call { Hold }
 import ./state { Card, ListedFile, State }
 import ./survey { Finding }
 import ./uploads
@@ -14,6 +15,7 @@ pub type CardReport {
   pub readonly files: Int,
   pub readonly files_to_upload: Int,
   pub readonly waiting_for_lead: Bool,
+  pub readonly waiting_for_cards: Int,
   pub readonly withdrawn: Bool,
   pub readonly safe_to_erase: Bool,
 }
@@ -28,21 +30,32 @@ spec fn is_stored(state: State, viewer: Viewer, listed: ListedFile) -> Bool {
     and state.damaged.row(viewer.key(listed.sha256)) is none
 }
 
-pub fn report(state: State, viewer: Viewer, id: Str, card: Card, held: Set<Text>) -> CardReport {
-  // No route can report on one card by another's listing, or leave out a gap.
+pub fn report(
+  state: State,
+  viewer: Viewer,
+  id: Str,
+  card: Card,
+  held: Set<Text>,
+  holds: [Hold],
+) -> CardReport {
+  // No route can report on one card by another's listing, or leave out a gap or the roll.
   proved require state.cards.row(viewer.key(id)) is some(row)
     and viewer.sees(row) is some(stored)
     and identical(stored, card)
   proved require held == held_labels(survey.findings(state, viewer))
+  proved require holds == roll_call.holds(state, viewer)
 
   spec is_all_stored = every listed in card.files { is_stored(state, viewer, listed) }
   spec is_current = state.withdrawals.row(viewer.key(id)) is none
+  spec is_safe_without_roll = is_all_stored and is_current and not held.has(card.label)
   claim result.id == id and result.label == card.label
   claim if result.safe_to_erase { is_all_stored }
-  claim result.safe_to_erase == (is_all_stored and is_current and not held.has(card.label))
+  claim result.safe_to_erase == (is_safe_without_roll and result.waiting_for_cards == 0)
 
   withdrawn = state.withdrawals.has(viewer.key(id))
   waiting_for_lead = held.has(card.label) and not withdrawn
+  waiting_for_cards = if withdrawn { 0 } else { roll_call.count_holding(holds, card) }
+  is_waiting = waiting_for_lead or waiting_for_cards > 0
   files_to_upload = count_unstored(state, viewer, card.files)
   CardReport {
     id,
@@ -52,8 +65,9 @@ pub fn report(state: State, viewer: Viewer, id: Str, card: Card, held: Set<Text>
     files: card.files.size,
     files_to_upload,
     waiting_for_lead,
+    waiting_for_cards,
     withdrawn,
-    safe_to_erase: files_to_upload == 0 and not waiting_for_lead and not withdrawn,
+    safe_to_erase: files_to_upload == 0 and not is_waiting and not withdrawn,
   }
 }
 

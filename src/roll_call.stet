@@ -16,12 +16,17 @@ pub fn listings(state: State, viewer: Viewer) -> List<Listing> {
 }
 
 fn listing_of(id: Str, card: Card, is_current: Bool) -> Listing {
+  label_key = unicode.name_key(card.label)
+  Listing { id, label: card.label, label_key, cameras: cameras_on(card), is_current }
+}
+
+fn cameras_on(card: Card) -> Set<Text> {
   var cameras = Set<Text>()
   for file in card.files {
     if file.shot is some(shot) { cameras.add(shot.camera) }
   }
 
-  Listing { id, label: card.label, label_key: unicode.name_key(card.label), cameras, is_current }
+  cameras
 }
 
 // Each with its id, in the order that they were first entered.
@@ -53,4 +58,36 @@ pub fn status(entry: Entry, all_listings: [Listing]) -> Status {
     :unused => :unused
     :lost => :lost
   }
+}
+
+// The cards that one outstanding entry holds back.
+pub type Hold = every_card | camera_and_label(camera: Text, label_key: Text)
+
+pub fn holds(state: State, viewer: Viewer) -> List<Hold> {
+  all_entries = entries(state, viewer)
+  if all_entries.is_empty() { return [] }  // which saves reading every file
+
+  all_listings = listings(state, viewer)
+  all_entries.filter_map(((_, entry)) => hold_of(entry, all_listings))
+}
+
+fn hold_of(entry: Entry, all_listings: [Listing]) -> Hold? {
+  if not status(entry, all_listings).is_outstanding { return none }
+  if entry.camera is some(camera)
+      and all_listings.any(one => one.is_current and one.cameras.has(camera)) {
+    return :camera_and_label(camera, unicode.name_key(entry.label))
+  }
+
+  :every_card
+}
+
+// How many entries hold a card whose listing is current.
+pub fn count_holding(all_holds: [Hold], card: Card) -> Size {
+  if all_holds.is_empty() { return 0 }
+
+  (cameras, own_key) = (cameras_on(card), unicode.name_key(card.label))
+  all_holds.count(hold => match hold {
+    :every_card => true
+    :camera_and_label(camera, label_key) => cameras.has(camera) or label_key == own_key
+  })
 }

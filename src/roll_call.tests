@@ -1,0 +1,148 @@
+// These tests follow the roll to the cards that it holds back.
+import server/scenarios { power_loss, start }
+import ./helpers { Crew, entry, from_camera, new_crew, Picture, with_server }
+
+with scenarios
+
+// How many entries hold each card. Both routes that report on a card have to agree.
+fn Crew.waiting(self, cards: [Text]) -> List<Int> {
+  cards.map(card => {
+    report = @assistant.get(card)
+    expect @assistant.get("{@path}/cards").body.contains(report.body)
+    report.int_at("waiting_for_cards")
+  })
+}
+
+fn Crew.waits_for_lead(self, card: Str) -> Bool {
+  @assistant.get(card).json_at("waiting_for_lead") == "true"
+}
+
+fn r5(first: Int, last: Int) -> List<Picture> { from_camera("R5", first, last) }
+
+test "a camera's cards wait for its last one, which no gap reveals" {
+  with_server(() => {
+    crew = new_crew()
+    _ = crew.enter([entry("A1", "R5"), entry("A2", "R5"), entry("B1", "Z9")])
+    (a1, b1) = (crew.store_card("A1", r5(1, 20)), crew.store_card("B1", from_camera("Z9", 1, 20)))
+    for _ in 0..2 {
+      expect crew.gaps().int_at("gaps.size") == 0
+      expect crew.statuses() == ["in", "out", "in"] and not crew.is_roll_complete()
+      expect crew.waiting([a1, b1]) == [1, 0] and not crew.waits_for_lead(a1)
+      expect not crew.is_safe(a1) and crew.is_safe(b1)
+      power_loss()
+      start([])
+    }
+
+    a2 = crew.list_card("A2", r5(21, 40))
+    expect crew.is_roll_complete() and crew.is_safe(a1) and not crew.is_safe(a2)
+    for number, file in r5(21, 40) {
+      expect crew.upload(a2, number, file.contents).status() == 204
+    }
+
+    expect crew.is_safe(a2)
+  })
+}
+
+test "an entry with no camera, or one that nobody has listed, holds every card" {
+  with_server(() => {
+    crew = new_crew()
+    a1 = crew.store_card("A1", r5(1, 20))
+    expect crew.is_safe(a1)
+    id = crew.enter([entry("A1", "R5"), entry("B1", "Z9"), entry("S1", none)]).text_at("cards.1.id")
+    expect crew.waiting([a1]) == [2]
+    expect crew.give_verdict(2, "unused").status() == 200
+    expect crew.waiting([a1]) == [1] and not crew.is_safe(a1)
+    expect crew.give_verdict(1, "lost", "left in the taxi").text_at("note") == "left in the taxi"
+    expect crew.is_safe(a1) and crew.is_roll_complete()
+
+    again = crew.enter([entry("B1", "Z9", holder: "Cy")])
+    expect again.text_at("cards.1.id") == id and again.text_at("cards.1.holder") == "Cy"
+    expect again.text_at("cards.1.status") == "out" and again.text_at("cards.1.note") == ""
+    expect crew.waiting([a1]) == [1]
+  })
+}
+
+fn raw(files: [Picture]) -> List<Picture> {
+  files.map(file => {
+    Picture { ..file, name: file.name.replace("JPG", "CR3"), contents: "raw {file.contents}" }
+  })
+}
+
+test "a missing RAW card holds its camera's cards, though its JPEG mirror is in" {
+  with_server(() => {
+    crew = new_crew()
+    _ = crew.enter(["R1", "R2", "R3", "J1"].map(label => entry(label, "R5")))
+    cards = [
+      crew.store_card("R1", raw(r5(1, 20))),
+      crew.store_card("R3", raw(r5(41, 60))),
+      crew.store_card("J1", r5(1, 60)),
+    ]
+
+    expect crew.gaps().int_at("gaps.size") == 0 and crew.statuses() == ["in", "out", "in", "in"]
+    expect crew.waiting(cards) == [1, 1, 1] and not cards.any(card => crew.is_safe(card))
+  })
+}
+
+test "a verdict on the roll settles no gap, and a gap's review settles no entry" {
+  is_gap_first = each(false, true)
+  with_server(() => {
+    crew = new_crew()
+    _ = crew.enter(["A1", "A2", "A3"].map(label => entry(label, "R5")))
+    cards = [crew.store_card("A1", r5(1, 20)), crew.store_card("A3", r5(41, 60))]
+    expect crew.waiting(cards) == [1, 1] and cards.all(card => crew.waits_for_lead(card))
+
+    if is_gap_first {
+      crew.review_first_gap("lost")
+      expect crew.statuses() == ["in", "out", "in"] and crew.waiting(cards) == [1, 1]
+      expect not cards.any(card => crew.is_safe(card) or crew.waits_for_lead(card))
+      expect crew.give_verdict(1, "lost").status() == 200
+    } else {
+      expect crew.give_verdict(1, "lost").status() == 200
+      expect crew.waiting(cards) == [0, 0]
+      expect cards.all(card => crew.waits_for_lead(card) and not crew.is_safe(card))
+      crew.review_first_gap("lost")
+    }
+
+    expect cards.all(card => crew.is_safe(card))
+  })
+}
+
+test "a lost card that turns up, and is then withdrawn, holds the others again" {
+  with_server(() => {
+    crew = new_crew()
+    _ = crew.enter([entry("A1", "R5"), entry("A2", "R5")])
+    a1 = crew.store_card("A1", r5(1, 20))
+    expect crew.give_verdict(1, "lost", "in the lake").status() == 200 and crew.is_safe(a1)
+
+    a2 = crew.store_card(" a2 ", r5(21, 40))
+    expect crew.statuses() == ["in", "in"] and crew.roll().text_at("cards.1.note") == ""
+    refused = crew.give_verdict(1, "lost")
+    expect refused.status() == 409 and refused.contains("card_is_listed")
+
+    expect crew.lead.post("{a2}/withdraw", "").status() == 204
+    expect crew.statuses() == ["in", "out"] and crew.waiting([a1, a2]) == [1, 0]
+    expect crew.give_verdict(1, "lost").status() == 200 and crew.is_safe(a1)
+  })
+}
+
+test "a card from the wrong camera waits, with the cards of the camera that was entered" {
+  with_server(() => {
+    crew = new_crew()
+    _ = crew.enter([entry("A1", "R5"), entry("A2", " r5 "), entry("B1", "Z9")])
+    cards = [
+      crew.store_card("A1", r5(1, 20)),
+      crew.store_card("B1", from_camera("Z9", 1, 20)),
+      crew.store_card("A2", from_camera("Z9", 21, 40)),
+      crew.store_card("X1", from_camera("X100", 1, 5)),
+    ]
+
+    expect crew.statuses() == ["in", "wrong_camera", "in"]
+    expect crew.roll().text_at("cards.1.camera") == "R5"
+    expect crew.roll().json_at("not_on_roll") == `["X1"]`
+    expect crew.waiting(cards) == [1, 0, 1, 0]
+    expect cards.map(card => crew.is_safe(card)) == [false, true, false, true]
+
+    _ = crew.enter([entry("A2", "Z9")])
+    expect crew.is_roll_complete() and cards.all(card => crew.is_safe(card))
+  })
+}
