@@ -2,7 +2,7 @@
 // different by any route. That catches a leak through a count, an order or a refusal.
 import server/scenarios { TestClient }
 import server/two_worlds
-import ./helpers { Crew, picture, Picture, sign_up, with_server }
+import ./helpers { Crew, entry, picture, Picture, sign_up, with_server }
 
 with scenarios
 
@@ -20,6 +20,7 @@ test "an assistant can't tell which frames are missing, or how the lead settled 
   two_worlds.run(with_server, worlds => {
     (crew, assistant) = (solo_crew(sign_up("ann")), sign_up("bo"))
     expect crew.set_role("bo", "assistant").status() == 200
+    _ = crew.enter([entry("A1", none)])
     files: List<Picture> = [picture(1, 0), picture(200, 600)]
     others = files.map(file => Picture { ..file, camera: "Z9", counter: 3 * file.counter })
     _ = worlds.secretly_either(
@@ -37,11 +38,12 @@ test "an assistant can't tell which frames are missing, or how the lead settled 
 
     id = assistant.get("{crew.path}/cards").text_at("cards.0.id")
     _ = assistant.call_with_bytes("PUT", "{crew.path}/cards/{id}/files/0", files[0].contents)
+    _ = assistant.put(crew.entry_path(0), `{"verdict":"lost"}`)
     worlds.also_get(["{crew.path}/cameras/R5-001/frames", "{crew.path}/cameras/Z9/frames"])
   })
 }
 
-test "another crew can't tell that a wedding has a file or a review" {
+test "another crew can't tell that a wedding has a file, a review or a roll" {
   set_time_limit(5m)
   two_worlds.run(with_server, worlds => {
     (crew, other) = (solo_crew(sign_up("ann")), solo_crew(sign_up("bo")))
@@ -54,6 +56,7 @@ test "another crew can't tell that a wedding has a file or a review" {
     _ = crew.upload(card, 1, files[1].contents)
     _ = worlds.secretly(owner: crew.lead, outsiders: [other.lead], () => {
       _ = crew.upload(card, 0, files[0].contents)
+      _ = crew.enter([entry("B1", none)])
       crew.lead.put(review_path(crew), `{"verdict":"lost"}`)
     })
 

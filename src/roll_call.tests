@@ -146,3 +146,97 @@ test "a card from the wrong camera waits, with the cards of the camera that was 
     expect crew.is_roll_complete() and cards.all(card => crew.is_safe(card))
   })
 }
+
+// A plain model of README.md's rules for the roll, which shares no code with the program.
+type Label = a | b | c
+type Body = r5 | z9
+
+type Step =
+  | enter(Label, Body?)
+  | list(Label, Body, second_camera: Body?, is_uploaded: Bool)
+  | withdraw(Label)
+  | give_verdict(Label, is_lost: Bool)
+  | restart
+
+type Steps = List<Step> where it.size <= 14
+data PlainEntry { camera: Body?, verdict: Text? = none }
+data PlainCard { path: Text, cameras: List<Body>, is_uploaded: Bool }
+data Plain { roll: Map<Label, PlainEntry> = Map(), current: Map<Label, PlainCard> = Map() }
+
+fn Plain.status(self, label: Label) -> Text {
+  PlainEntry { camera, verdict } = @roll[label]
+  card = @current.get(label) else return verdict else "out"
+  if camera is some(body) and not card.cameras.has(body) { "wrong_camera" } else { "in" }
+}
+
+fn Plain.outstanding(self) -> List<Label> {
+  @roll.keys().filter(label => @status(label) is "out" | "wrong_camera")
+}
+
+fn Plain.waiting(self, label: Label) -> Int {
+  @outstanding().count(missing => {
+    body = @roll[missing].camera else return true
+    is_unseen = not @current.any((_, card) => card.cameras.has(body))
+    is_unseen or missing == label or @current[label].cameras.has(body)
+  })
+}
+
+// Every card has its cameras' first frames, so there's never a gap.
+fn Plain.take_step(edit self, crew: Crew, step: Step, number: Int) {
+  match step {
+    :enter(label, camera) => {
+      expect crew.enter([entry(label.name, camera?.name)]).status() == 200
+      @roll[label] = PlainEntry { camera }
+    }
+    :list(label, first, second, is_uploaded) => {
+      if @current.has(label) { return }
+      cameras: List<Body> = [first, second else first]
+      files = cameras.flat_map(body => from_camera(body.name, 1, 1)).map(file => {
+        Picture { ..file, contents: "{file.contents} in step {number}" }
+      })
+
+      spelling = " {label.name.upper_ascii()}"
+      path = if is_uploaded {
+        crew.store_card(spelling, files)
+      } else {
+        crew.list_card(spelling, files)
+      }
+
+      @current[label] = PlainCard { path, cameras, is_uploaded }
+      if edit @roll.get(label) is some(entered) { entered.verdict = none }
+    }
+    :withdraw(label) => if @current.swap_remove(label) is some(card) {
+      expect crew.lead.post("{card.path}/withdraw", "").status() == 204
+      expect crew.waiting([card.path]) == [0] and not crew.is_safe(card.path)
+    }
+    :give_verdict(label, is_lost) => {
+      place = @roll.keys().find(label) else return
+      verdict = if is_lost { "lost" } else { "unused" }
+      status = crew.give_verdict(place, verdict).status()
+      expect status == if @current.has(label) { 409 } else { 200 }
+      if status == 200 { @roll[label].verdict = verdict }
+    }
+    :restart => {
+      power_loss()
+      start([])
+    }
+  }
+}
+
+test "the roll and the cards that it holds agree with a plain model" (steps: Steps) {
+  with_server(() => {
+    var model = Plain {}
+    crew = new_crew()
+    for number, step in steps {
+      model.take_step(crew, step, number)
+      expect crew.statuses() == model.roll.keys().map(label => model.status(label))
+      expect crew.is_roll_complete() == (model.roll.size > 0 and model.outstanding().is_empty())
+      unentered = model.current.count((label, _) => not model.roll.has(label))
+      expect crew.roll().int_at("not_on_roll.size") == unentered
+      for label, card in model.current {
+        expect crew.waiting([card.path]) == [model.waiting(label)]
+        expect crew.is_safe(card.path) == (card.is_uploaded and model.waiting(label) == 0)
+      }
+    }
+  })
+}
