@@ -14,9 +14,13 @@ data Made is Json { id: Text }
 data Shot { camera: Text, captured_at: Moment, counter: Int }
 data File { name: Text, length: Int, sha256: Text, shot: Shot? }
 data Listing is Json { label: Text, files: List<File> }
-data Card is Json { files_to_upload: Int, safe_to_erase: Bool }
+data Card is Json { files_to_upload: Int, waiting_for_cards: Int, safe_to_erase: Bool }
 data Cards is Json { cards: List<Card> }
 data Gaps is Json { gaps: List<Made> }
+data NewEntry { label: Text, holder: Text, camera: Text }
+data NewEntries is Json { cards: List<NewEntry> }
+data Entry { id: Text, holder: Text, status: Text }
+data Roll is Json { cards: List<Entry> }
 
 // Starts the server, and waits until it says that it's ready.
 fn start() -> exec.Child {
@@ -74,6 +78,68 @@ fn try_largest_wedding(api: web.Client, card_count: Int, camera_count: Int, step
   }
 
   Console.print("  and {Clock.monotonic() - began} for the other routes")
+
+  // A full roll of cards that aren't in, each from one of the last cameras to be listed.
+  entries = List.filled_by(1_000, i => NewEntry {
+    label: (1_000 + i).zero_pad(200),
+    holder: i.zero_pad(200),
+    camera: (camera_count - 1 - i % camera_count).zero_pad(200),
+  })
+
+  began = Clock.monotonic()
+  verdict = web.Request { method: "PUT", body: :json(`{"verdict":"lost"}`) }
+  _ = api.request("/weddings/{wedding}/roll/{enter(api, wedding, entries).cards[0].id}", verdict)
+  _ = api.get("/weddings/{wedding}/roll")
+  held = api.get_json<Cards>("/weddings/{wedding}/cards").cards
+  if held.sum(card => card.waiting_for_cards)
+      != 999 * if camera_count == 1 { card_count } else { 1 } {
+    panic("the wrong cards are held")
+  }
+
+  Console.print("  and {Clock.monotonic() - began} for the roll, and the cards that it holds")
+}
+
+fn enter(api: web.Client, wedding: Str, cards: [NewEntry]) -> Roll {
+  api.post_json<Roll>("/weddings/{wedding}/roll", json.encode(NewEntries { cards }))
+}
+
+fn get_promptly<T: Json + Owned>(api: web.Client, wedding: Str, route: Str) -> T {
+  began = Clock.monotonic()
+  reply = api.get_json<T>("/weddings/{wedding}/{route}")
+  took = Clock.monotonic() - began
+  if took > 2s { panic("GET /{route} took {took}") }
+  Console.print("  {took} for GET /{route}")
+  reply
+}
+
+// Enters 1,000 cards, each in its own camera, and lists all but the last.
+fn try_full_roll(api: web.Client) {
+  wedding = new_wedding(api)
+  entries = List.filled_by(1_001, i => NewEntry { label: "C{i}", holder: "Bo", camera: "R{i}" })
+  _ = enter(api, wedding, entries[..1_000])
+  for card, entry in entries[..999] {
+    files = List.filled_by(200, i => {
+      shot = Shot { camera: entry.camera, captured_at: Moment.epoch() + 3 * i * 1s, counter: i + 1 }
+      File { name: "{i}.JPG", length: 1, sha256: (200 * card + i).zero_pad(64), shot }
+    })
+
+    _ = list_card(api, wedding, Listing { label: entry.label, files })
+  }
+
+  Console.print("1000 entries, with one card out:")
+  cards = get_promptly<Cards>(api, wedding, "cards").cards
+  if cards.count(card => card.waiting_for_cards == 1) != 999 { panic("the wrong cards are held") }
+  roll = get_promptly<Roll>(api, wedding, "roll")
+  if roll.cards.find_where(entry => entry.status != "in") != 999 { panic("the wrong card is out") }
+
+  _ = enter(api, wedding, [entries[0]])
+  one_more = NewEntries { cards: [NewEntry { ..entries[0], holder: "Cy" }, entries[1_000]] }
+  request = web.Request { method: "POST", body: :json(json.encode(one_more)) }
+  if api.send("/weddings/{wedding}/roll", request).status() != 409 {
+    panic("the entry past 1,000 wasn't refused")
+  }
+
+  if api.get_json<Roll>("/weddings/{wedding}/roll") != roll { panic("a refusal changed the roll") }
 }
 
 fn main() {
@@ -116,5 +182,6 @@ fn main() {
   try_largest_wedding(api, card_count: 4, camera_count: 1, step: 2)
   try_largest_wedding(api, card_count: 4, camera_count: 1, step: -2)
   try_largest_wedding(api, card_count: 1_000, camera_count: 200_000, step: 2)
+  try_full_roll(api)
   if exec.stop(server, :term, 30s) is not :exited(0) { panic("the server didn't stop cleanly") }
 }
