@@ -43,7 +43,7 @@ pub fn report(
     and viewer.sees(row) is some(stored)
     and identical(stored, card)
   proved require held == held_labels(survey.findings(state, viewer))
-  proved require holds == roll_call.holds(state, viewer)
+  proved require roll_call.are_all_holds(holds, state, viewer)
 
   spec is_all_stored = every listed in card.files { is_stored(state, viewer, listed) }
   spec is_current = state.withdrawals.row(viewer.key(id)) is none
@@ -51,6 +51,10 @@ pub fn report(
   claim result.id == id and result.label == card.label
   claim if result.safe_to_erase { is_all_stored }
   claim result.safe_to_erase == (is_safe_without_roll and result.waiting_for_cards == 0)
+  claim result.waiting_for_cards
+    == if is_current { roll_call.holding_count(state, viewer, card) } else { 0 }
+
+  claim if result.safe_to_erase { roll_call.is_free(state, viewer, card) }
 
   withdrawn = state.withdrawals.has(viewer.key(id))
   waiting_for_lead = held.has(card.label) and not withdrawn
