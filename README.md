@@ -1,7 +1,7 @@
 # Every Frame From the Wedding
 
 An HTTP service that takes in a wedding's memory cards, follows each camera's frame counter to find
-missing pictures, and says which cards are safe to erase.
+missing pictures, calls the roll of the cards that went out, and says which cards are safe to erase.
 
 ## Running it
 
@@ -11,7 +11,8 @@ missing pictures, and says which cards are safe to erase.
 It listens on `HOST` and `PORT` (127.0.0.1:8080), and keeps everything in the folder `DATA` (data).
 Anyone who can reach it can sign up and fill that disk, so keep it on the studio's own network.
 
-This signs up, lists a card that has one picture, uploads it, and asks whether the card is safe:
+This signs up, puts two cards on the roll, lists the first, uploads its one picture, and asks
+whether it's safe, before and after the second turns out to be unused:
 
 ```sh
 url=http://127.0.0.1:8080
@@ -20,6 +21,11 @@ token=$(curl -s $url/join --json '{"name": "ann", "password": "a long password"}
 api() { curl -s -H "Authorization: Bearer $token" "$@"; }
 
 wedding=$url/weddings/$(api $url/weddings --json '{"name": "Kim and Lee"}' | field id)
+api $wedding/roll --json '{"cards": [
+  {"label": "A1", "holder": "Bo", "camera": "R5-0421"},
+  {"label": "A2", "holder": "Bo", "camera": "R5-0421"}
+]}'
+
 printf 'the kiss' > IMG_9999.JPG
 card=$wedding/cards/$(api $wedding/cards --json '{"label": "A1", "files": [{
   "name": "DCIM/100CANON/IMG_9999.JPG",
@@ -29,8 +35,13 @@ card=$wedding/cards/$(api $wedding/cards --json '{"label": "A1", "files": [{
 }]}' | field id)
 
 api -T IMG_9999.JPG $card/files/0
-api $card          # {…,"files_to_upload":0,…,"safe_to_erase":true}
 api $wedding/gaps  # {"gaps":[],"next":null}
+api $wedding/roll  # {"cards":[{…,"status":"in",…},{…,"status":"out",…}],…,"complete":false}
+api $card          # {…,"files_to_upload":0,…,"waiting_for_cards":1,…,"safe_to_erase":false}
+
+a2=$(api $wedding/roll | field id)  # the last entry
+api -X PUT $wedding/roll/$a2 --json '{"verdict": "unused"}'
+api $card          # {…,"waiting_for_cards":0,…,"safe_to_erase":true}
 ```
 
 A file that isn't a picture has no `shot`. Give all of a camera's times in one zone, and a RAW file
@@ -56,6 +67,9 @@ The rest are under `/weddings/ID`. The lead can do all that a photographer can.
 | `PUT /cameras/NAME` | lead | Sets `last_counter`, if it doesn't roll over at a row of nines |
 | `GET /gaps` | photographer | Lists the gaps. `?open=true` and `?kind=` narrow it |
 | `PUT /gaps/ID/review` | lead | Takes a `note` and a `verdict`: `searching`, or to settle it, `deleted`, `lost` or `false_alarm` |
+| `POST /roll` | lead | Enters `cards`, each with a `label`, a `holder` and an optional `camera` |
+| `GET /roll` | crew | Gives the `cards` that went out, the listed labels that are `not_on_roll`, and whether it's `complete` |
+| `PUT /roll/ID` | lead | Takes a `note` and a `verdict` on a card that isn't listed: `unused` or `lost` |
 
 A long list comes in pages of `?limit=` (100, up to 1,000). Pass its `next` back as `?from=`.
 
@@ -67,9 +81,10 @@ A long list comes in pages of `?limit=` (100, up to 1,000). Pass its `next` back
 | `reset_after_pause` | Otherwise, the counter was reset in a pause of 15 minutes or more. That's how a missing card looks on a camera that starts each card at 1 |
 | `deletions` | Any other missing frames |
 
-A card is safe to erase once all of its files are stored, unless it's withdrawn or waiting for the
-lead. It waits while it has the frame just before or after an unreviewed gap of the first two kinds,
-or any gap marked `searching`. A later card can reveal a gap, so list every card before erasing any.
+A card is safe to erase once all of its files are stored, unless it's withdrawn, held by the roll,
+or waiting for the lead. It waits for the lead while it has the frame just before or after an
+unreviewed gap of the first two kinds, or any gap marked `searching`. A later card can reveal a gap,
+so list every card before erasing any.
 
 The service doesn't read files back unasked, so **to check a card before erasing it, fetch each of
 its files** to the end, and then ask about the card again. If a stored copy can't be read back
@@ -81,9 +96,10 @@ again.
 A search lasts until the lead settles it, or all of its frames are found. If its gap changes before
 then, the old one is listed last, as `outdated`, and still holds its cards.
 
-Counters can't reveal a camera's missing first or last card, so check the first and last frames in
-`GET /cameras`. Nor can they reveal a missing card whose frames are all on a mirror, even if that
-has only JPEGs. A missing card may also go unnoticed, or pass for a few deletions, if:
+Counters can't reveal a camera's missing first or last card, so keep a roll, or check the first and
+last frames in `GET /cameras`. Nor can they reveal a missing card whose frames are all on a mirror,
+even if that has only JPEGs. A missing card that isn't on the roll may also go unnoticed, or pass
+for a few deletions, if:
 - The camera starts each card at 1, and the card was shot in under 15 minutes.
 - It ran through a rollover in under 15 minutes, faster than a frame a second, and the next card
   starts at 10 or less.
@@ -103,12 +119,40 @@ folder, so the gap is reported. Once you know that the card was put back, settle
 A failing card leaves empty files. Those are matched to a mirror's only by their counter and a time
 within two seconds, so a mirror with other times may then show a false gap.
 
+## The roll
+The roll catches any card that the lead entered and nobody has listed, whatever the counters show.
+That includes a camera's first or last card, a whole camera's cards, and a RAW card whose JPEG
+mirror is in. It can't catch a card that was never entered, or a listing that leaves out some of its
+card's files.
+
+| Status | When |
+|-|-|
+| `in` | A current listing, which is one that isn't withdrawn, has the label. It has a picture from the entry's camera, if that names one. Uploads don't matter |
+| `wrong_camera` | A current listing has the label, but no such picture |
+| `unused`, `lost` | The lead said so, and no card has been listed under that label since. Only then is the note shown |
+| `out` | Otherwise |
+
+An entry that's `out` or `wrong_camera` is outstanding. It holds every current card that has a
+picture from its camera, and the one that has its label. If it names no camera, or one that no
+current listing has a picture from, it holds every current card. So leave out the camera of a card
+that may have been in several. A card's `waiting_for_cards` is the number of entries that hold it.
+
+The roll is `complete` if it has an entry, and none is outstanding. A verdict on the roll settles no
+gap, and a gap's review settles no entry. A verdict on a card that's listed gets 409
+`card_is_listed`.
+
+A card may be listed before it's entered, or without an entry. To correct an entry, enter its label
+again. It keeps its id and place, gets the new spelling, holder and camera, and loses its verdict
+and note. The holder is any name, and needs no account.
+
 ## What's proved, and what isn't
 Proved, taking the library's store and sign-in on trust:
 - A card's report says that it's safe only if every file on its stored listing has a stored file of
   that length and checksum, which isn't marked as damaged. It does say so then, unless the card is
   withdrawn or held. On every route, the held cards are exactly those described above, beside the
-  gaps that were found.
+  gaps that were found or by an outstanding entry. So the roll never makes a card safe.
+- An entry's status is the one in the table, given the stored listings and its verdict. A card's
+  `waiting_for_cards` counts just the entries that hold it. No route removes an entry.
 - No route removes or edits a listing, or removes a stored file. Only a copy with the same checksum
   can take a file's place.
 - Merging a camera's files into frames leaves no file out, and puts no frame on a card that has no
@@ -124,9 +168,10 @@ Proved, taking the library's store and sign-in on trust:
     counter from 1 up to where a fall lands, and the rest of the range if 200 or fewer were left.
   - A gap lies between two neighboring frames, and names only counters between them. If the counter
     is never reset and makes less than a full turn, no gap names a counter that's on any card.
-- Listings, files and reviews are read only for the wedding's crew. Only its photographers and lead
-  add cards and files, and only its lead changes its crew, cameras, withdrawals and reviews. The
-  check of a caller's role lets in exactly the roles that may take the action that it's asked about.
+- Listings, files, reviews and the roll are read only for the wedding's crew. Only its photographers
+  and lead add cards and files, and only its lead changes its crew, cameras, withdrawals, reviews
+  and roll. The check of a caller's role lets in exactly the roles that may take the action that
+  it's asked about.
 
 Only tested:
 - That a frame isn't counted again at a later time.
@@ -135,11 +180,15 @@ Only tested:
   clock back is followed from its listings to the gaps and the held cards. That's what shows, from
   end to end, that a rollover or a mirror makes no gap.
 - That a review stays with its gap, and that a search outlasts a change to its gap.
+- Entering cards and verdicts, and the roll's reply, with its order, notes, `not_on_roll` and
+  `complete`. Also that a card listed after a verdict counts as later, even if the clock was set
+  back. Random runs of entries, listings, withdrawals, verdicts and restarts are compared with a
+  plain model.
 - That each route asks about the right action, which is what keeps gaps, frames and pictures from
   assistants. Every route under a wedding is tried in every role.
 - That no reply tells an assistant a frame's counter or how a gap was settled, or tells another crew
-  of a wedding's files or reviews. Assistants do see file names, which often show what's missing.
-  How long a reply takes isn't hidden.
+  of a wedding's files, reviews or roll. Assistants do see file names, which often show what's
+  missing, and the roll's cameras, verdicts and notes. How long a reply takes isn't hidden.
 - That uploads survive crashes and disk faults, and that sending a damaged file again mends it.
 - That a fetch which the disk fails marks just that copy as damaged, and that no other fetch does.
   The mark outlasts a restart once it's saved, and counts on every route before then.
