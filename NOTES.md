@@ -9,8 +9,8 @@
    card wait for the lead.
 5. A mirrored card doesn't count its frames twice, or make a gap.
 6. The cards that the lead is searching stay held until the lead says so, or the frames are found.
-7. Only a wedding's crew can see or change anything of it, and only its lead can review a gap or
-   change the roll.
+7. Only a wedding's crew can see or change anything of it, and only its lead can review a gap,
+   correct a label or change the roll.
 8. Two different pictures are never counted as one frame just because they share a counter, or are
    both empty.
 9. Once a picture has failed to come back from the disk, no card that lists it is safe to erase
@@ -19,6 +19,8 @@
 11. No card is safe to erase while an outstanding entry on the roll holds it.
 12. An entry stops being outstanding only by a matching listing, or by the lead's word.
 13. The roll never makes a card safe that wouldn't be safe without it.
+14. No two current cards of a wedding ever share a label.
+15. Correcting a label never changes which files a card lists, or which are stored.
 
 ## Other rules
 - Nothing is ever deleted: no file, wedding or account.
@@ -28,12 +30,17 @@
 - Capture times are believed, within README.md's limits. The lead can't declare a clock change.
 - A listing has 1 to 50,000 files. An empty one is refused, since an unreadable card looks empty.
 - A wedding has at most 200 crew, 1,000 cards, 200,000 listed files, 200,000 reviews and 16 TiB of
-  files. Withdrawn cards count. A file has at most 256 GiB.
+  files. Withdrawn cards count, and corrections don't. A file has at most 256 GiB.
 - A roll has at most 1,000 entries, and none is ever removed. A request that would pass that gets
   409 `over_quota`, and one with a bad entry or one label twice gets 400. Neither enters anything.
 - A file's name has at most 255 bytes, a note 2,000, and any other name or label 200.
-- A wedding's cards need different labels, ignoring case and outer spaces. Frames and gaps name
-  cards by label.
+- A wedding's current cards need different labels, ignoring case and outer spaces. Frames and gaps
+  name cards by their present labels.
+- A correction counts on the roll as a listing under the new label. It ends any verdict on that
+  label for good, and doesn't bring back one on the old label.
+- A search follows its cards through corrections, even once it's outdated. It keeps the old label
+  too if a withdrawn card has that, unless all of that frame's cards still have the frame, since the
+  withdrawn card may be listed again.
 - Camera names ignore ASCII case and outer spaces, and are shown in capitals. A listing is refused
   if one has a control character, such as NUL, or has `.` or `..` as a part between `/`, `\` or `;`.
 - The roll's labels and cameras have the same limits as a listing's, and match in the same ways.
