@@ -32,6 +32,7 @@ fn set_up_routes(crew: Crew) -> List<Route> {
     ("PUT", "{w}/cameras/R5-001", `{"last_counter":9999}`, :lead, 204),
     ("POST", "{w}/roll", `{"cards":[{"label":"B2","holder":"Bo"}]}`, :lead, 200),
     ("PUT", crew.entry_path(0), `{"verdict":"lost"}`, :lead, 200),
+    ("PUT", "{card}/label", `{"label":"A0"}`, :lead, 204),
     ("POST", "{card}/withdraw", "", :lead, 204),
     ("POST", "{w}/crew", `{"name":"spare","role":"photographer"}`, :lead, 200),
     ("DELETE", "{w}/crew/{spare}", "", :lead, 204),

@@ -25,6 +25,7 @@ pub fn add_routes(edit router: http.Router<Text>) {
     group.write("POST /weddings/:wedding/cards", create)
   })
 
+  router.write("PUT /weddings/:wedding/cards/:card/label", correct_label)
   router.write("POST /weddings/:wedding/cards/:card/withdraw", withdraw)
   router.read("GET /weddings/:wedding/cards", list)
   router.read("GET /weddings/:wedding/cards/:card", show)
@@ -74,28 +75,33 @@ fn create(caller: SignedIn<Text>, request: Request, wedding: Str, new: NewCard) 
   database.write(request, caller, (state, tx) => {
     viewer = access.writer_for(state, tx, wedding, :upload)
     card = Card { label: new.label, listed_by: tx.user_id, listed_at: tx.now, files }
+    id = tx.new_id()
+    check_label_is_free(state, viewer, id, card.label)
     check_room_for(state, viewer, card)
 
-    id = tx.new_id()
     response = Created(Listed { id, label: card.label, files: card.files.size }).respond()
     state.cards.insert(viewer.key(id), Private(wedding, card))
     response
   })
 }
 
+// An assistant goes by the label, and could erase the wrong one of two cards that share it.
+fn check_label_is_free(state: State, viewer: Viewer, id: Str, label: Str) {
+  label_key = unicode.name_key(label)
+  for row in state.cards.all().under(viewer.wedding()) {
+    if row.key().1 == id or state.withdrawals.has(row.key()) { continue }
+    stored = row.value()
+    if unicode.name_key(viewer.open(stored).label) == label_key {
+      fail error.conflict("another card has that label", code: "label_taken")
+    }
+  }
+}
+
 fn check_room_for(state: State, viewer: Viewer, card: Card) {
-  label_key = unicode.name_key(card.label)
   var file_count = card.files.size
   for row in state.cards.all().under(viewer.wedding()) {
     stored = row.value()
-    other = viewer.open(stored)
-    file_count += other.files.size
-    if state.withdrawals.has(row.key()) { continue }
-
-    // An assistant goes by the label, and could erase the wrong one of two cards that share it.
-    if unicode.name_key(other.label) == label_key {
-      fail error.conflict("another card has that label", code: "label_taken")
-    }
+    file_count += viewer.open(stored).files.size
   }
 
   if state.cards.count_under(viewer.wedding()) >= max_cards_per_wedding {
@@ -105,6 +111,29 @@ fn check_room_for(state: State, viewer: Viewer, card: Card) {
   if file_count > max_files_per_wedding {
     fail error.conflict("a wedding can list {max_files_per_wedding} files", code: "over_quota")
   }
+}
+
+data NewLabel is Json { label: Name }
+
+fn correct_label(
+  caller: SignedIn<Text>,
+  request: Request,
+  wedding: Str,
+  card: Str,
+  new: NewLabel,
+) -> Response {
+  database.write(request, caller, (state, tx) => {
+    viewer = access.writer_for(state, tx, wedding, :manage)
+    row = error.found(state.cards.get(viewer.key(card)))
+    if state.withdrawals.has(viewer.key(card)) {
+      fail error.conflict("the card's listing is withdrawn", code: "card_is_withdrawn")
+    }
+
+    check_label_is_free(state, viewer, card, new.label)
+    saved = viewer.open(row)
+    state.cards.put(viewer.key(card), Private(wedding, Card { ..saved, label: new.label }))
+    http.empty(204)
+  })
 }
 
 // Sets a mistaken listing aside, so that the card can be listed again. The listing is kept, since

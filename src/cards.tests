@@ -1,7 +1,7 @@
 import tasks
 import server/saved_state
 import server/scenarios
-import ./helpers { listing, new_crew, picture, pictures, with_server }
+import ./helpers { from_camera, listing, new_crew, picture, pictures, sign_up, with_server }
 
 with scenarios
 
@@ -96,4 +96,87 @@ test "a wedding has a limit on its cards and on its files" {
 
   state.cards.insert(("w", "last"), Private("w", Card { ..card, label: "last" }))
   expect check_room_for(state, viewer, card) fails error.Error { status: 409, .. }
+}
+
+test "a label can be corrected to any that no other current card has" {
+  with_server(() => {
+    crew = new_crew()
+    a1 = crew.store_card("A1", from_camera("R5", 1, 20))
+    a2 = crew.store_card("A2", from_camera("R5", 21, 40))
+    taken = crew.correct(a2, " a1 ")
+    expect taken.status() == 409 and taken.contains("label_taken") and crew.label(a2) == "A2"
+    expect crew.correct(a2, "a2").status() == 204 and crew.label(a2) == "a2"
+
+    expect crew.lead.post("{a1}/withdraw", "").status() == 204
+    for label in ["A1", "a2", "A9"] {
+      refused = crew.correct(a1, label)
+      expect refused.status() == 409 and refused.contains("card_is_withdrawn")
+    }
+
+    expect crew.correct(a2, "A1").status() == 204 and crew.label(a1) == "A1"
+    files = from_camera("R5", 41, 60)
+    expect crew.photographer.post("{crew.path}/cards", listing("A2", files)).status() == 201
+    again = crew.photographer.post("{crew.path}/cards", listing("a1", files))
+    expect again.status() == 409 and again.contains("label_taken")
+  })
+}
+
+test "a corrected card keeps its files and its uploads" {
+  with_server(() => {
+    (crew, files) = (new_crew(), from_camera("R5", 1, 20))
+    card = crew.list_card("A-1", files)
+    for number in 0..19 {
+      expect crew.upload(card, number, files[number].contents).status() == 204
+    }
+
+    listed = crew.assistant.get("{card}/files").body
+
+    expect crew.correct(card, "A1").status() == 204
+    report = crew.assistant.get(card)
+    expect report.int_at("files") == 20 and report.int_at("files_to_upload") == 1
+    expect crew.assistant.get("{card}/files").body == listed and not crew.is_safe(card)
+    expect crew.lead.get("{card}/files/0").body == files[0].contents
+    expect crew.upload(card, 19, files[19].contents).status() == 204 and crew.is_safe(card)
+  })
+}
+
+test "a correction needs the lead, one of the wedding's cards and a good label" {
+  with_server(() => {
+    (crew, stranger) = (new_crew(), sign_up("bo"))
+    card = crew.list_card("A1", from_camera("R5", 1, 20))
+    for (client, status) in [(crew.photographer, 403), (crew.assistant, 403), (stranger, 404)] {
+      expect client.put("{card}/label", `{"label":"A2"}`).status() == status
+    }
+
+    other = new_crew("cy")
+    others_card = other.list_card("B1", pictures(1, 1))
+    for path in ["{crew.path}/cards/unknown", others_card.replace(other.path, crew.path)] {
+      expect crew.correct(path, "A2").status() == 404
+    }
+
+    for bad in ["", " ", "x".repeat(201)] { expect crew.correct(card, bad).status() == 400 }
+    expect crew.lead.put("{card}/label", `{}`).status() == 400
+    expect crew.label(card) == "A1" and other.label(others_card) == "B1"
+
+    // Another wedding's labels are its own.
+    for good in ["B1", "x".repeat(200)] {
+      expect crew.correct(card, good).status() == 204 and crew.label(card) == good
+    }
+  })
+}
+
+test "two corrections and a listing can't all get one label, even at once" {
+  with_server(() => {
+    crew = new_crew()
+    cards = ["A1", "A2"].map(label => crew.list_card(label, pictures(1, 1)))
+    replies = simulate(only: [], () => tasks.map_index(3, i => {
+      if i < 2 { return crew.correct(cards[i], ["b1", " B1"][i]) }
+      crew.photographer.post("{crew.path}/cards", listing("B1 ", pictures(1, 1)))
+    }))
+
+    expect replies.count(reply => reply.contains("label_taken")) == 2
+    all = crew.assistant.get("{crew.path}/cards")
+    labels = List.filled_by(all.int_at("cards.size"), i => all.text_at("cards.{i}.label"))
+    expect labels.count(label => label.trim().upper_ascii() == "B1") == 1
+  })
 }

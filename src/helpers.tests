@@ -98,6 +98,12 @@ pub fn Crew.store_card(self, label: Str, files: [Picture]) -> Text {
   card
 }
 
+pub fn Crew.correct(self, card: Str, label: Str) -> Reply {
+  @lead.put("{card}/label", json.object().put("label", label).finish())
+}
+
+pub fn Crew.label(self, card: Str) -> Text { @assistant.get(card).text_at("label") }
+
 pub fn Crew.is_safe(self, card: Str) -> Bool {
   @assistant.get(card).json_at("safe_to_erase") == "true"
 }

@@ -1,6 +1,6 @@
 import tasks
 import server/scenarios { kill, start }
-import ./helpers { new_crew, picture, Picture, pictures, with_server }
+import ./helpers { from_camera, new_crew, picture, Picture, pictures, with_server }
 
 with scenarios
 
@@ -221,5 +221,30 @@ test "deletions that were settled are reviewed again if they come to suggest a c
 
     expect crew.lead.post("{mirror}/withdraw", "").status() == 204
     expect crew.gaps("?open=true").text_at("gaps.0.kind") == "missing_card"
+  })
+}
+
+test "a gap keeps its id and its review, and names a corrected card by its new label" {
+  with_server(() => {
+    crew = new_crew()
+    a1 = crew.store_card("A1", from_camera("R5", 1, 20))
+    a3 = crew.store_card("A-3", from_camera("R5", 41, 60))
+    id = crew.gaps().text_at("gaps.0.id")
+
+    expect crew.correct(a3, "A3").status() == 204
+    crew.expect_one_missing_card(20, 41)
+    expect crew.gaps().text_at("gaps.0.id") == id
+    expect crew.gaps().json_at("gaps.0.after.cards") == `["A3"]`
+    frames = crew.lead.get("{crew.path}/cameras/R5/frames")
+    expect frames.int_at("frames.39.counter") == 60
+      and frames.json_at("frames.39.cards") == `["A3"]`
+    expect [a1, a3].all(card => crew.assistant.get(card).json_at("waiting_for_lead") == "true")
+
+    crew.review_first_gap("lost")
+    review = crew.gaps().json_at("gaps.0.review")
+    expect crew.correct(a3, "A4").status() == 204
+    gaps = crew.gaps()
+    expect gaps.text_at("gaps.0.id") == id and gaps.json_at("gaps.0.review") == review
+    expect gaps.json_at("gaps.0.after.cards") == `["A4"]` and crew.is_safe(a1) and crew.is_safe(a3)
   })
 }

@@ -147,6 +147,57 @@ test "a card from the wrong camera waits, with the cards of the camera that was 
   })
 }
 
+test "correcting a mistyped label brings its entry in, and changes nothing else of the card" {
+  with_server(() => {
+    crew = new_crew()
+    _ = crew.enter([entry("A1", "R5"), entry("A2", "R5")])
+    cards = [crew.store_card("A1", r5(1, 20)), crew.store_card("A-2", r5(21, 40))]
+    expect crew.waiting(cards) == [1, 1] and crew.roll().json_at("not_on_roll") == `["A-2"]`
+    before = crew.assistant.get(cards[1])
+
+    expect crew.correct(cards[1], "A2").status() == 204
+    for _ in 0..2 {
+      all = crew.assistant.get("{crew.path}/cards")
+      expect all.int_at("cards.size") == 2 and all.text_at("cards.1.label") == "A2"
+      for field in ["id", "listed_by", "listed_at"] {
+        expect all.text_at("cards.1.{field}") == before.text_at(field)
+      }
+
+      expect crew.is_roll_complete() and crew.roll().json_at("not_on_roll") == "[]"
+      expect cards.all(card => crew.is_safe(card))
+      power_loss()
+      start([])
+    }
+  })
+}
+
+test "two cards swap their labels by way of a spare one" {
+  with_server(() => {
+    crew = new_crew()
+    _ = crew.enter([entry("A1", "R5"), entry("B1", "Z9")])
+    cards = [crew.store_card("B1", r5(1, 20)), crew.store_card("A1", from_camera("Z9", 1, 20))]
+    expect crew.statuses() == ["wrong_camera", "wrong_camera"] and crew.waiting(cards) == [2, 2]
+    for (at, label) in [(0, "spare"), (1, "B1"), (0, "A1")] {
+      expect crew.correct(cards[at], label).status() == 204
+    }
+
+    expect crew.statuses() == ["in", "in"] and cards.all(card => crew.is_safe(card))
+  })
+}
+
+test "an entry is out again once its card is corrected to another label" {
+  with_server(() => {
+    crew = new_crew()
+    _ = crew.enter([entry("A1", "R5"), entry("A2", "R5")])
+    cards = [crew.store_card("A1", r5(1, 20)), crew.store_card("A2", r5(21, 40))]
+    expect cards.all(card => crew.is_safe(card))
+
+    expect crew.correct(cards[1], "A3").status() == 204
+    expect crew.statuses() == ["in", "out"] and crew.roll().json_at("not_on_roll") == `["A3"]`
+    expect crew.waiting(cards) == [1, 1] and not cards.any(card => crew.is_safe(card))
+  })
+}
+
 // A plain model of README.md's rules for the roll, which shares no code with the program.
 type Label = a | b | c
 type Body = r5 | z9

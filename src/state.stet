@@ -99,6 +99,14 @@ pub fn has_checksum(row: Private<File>, sha256: Str) -> Bool {
   row.read(private_rows.read_as(row.owner)) is some(file) and file.sha256 == sha256
 }
 
+// Whether the rows are one listing, whatever their labels. Only the rules may ask.
+fn is_same_listing(a: Private<Card>, b: Private<Card>) -> Bool {
+  reader = private_rows.read_as(a.owner)
+  a.read(reader) is some(card)
+    and b.read(reader) is some(other)
+    and other == Card { ..card, label: other.label }
+}
+
 pub const database = saved_state.Database<State>.new()
 
 // Each wedding has its own quota.
@@ -139,9 +147,23 @@ pub State is saved_state.Stored {
       message: "A crew can have at most 200 people.",
     )
 
-    listings_stay = cards.all_old_rows(before.cards, _ => false)
-    kept_listings_stay = tx.keeps_rule("a listing is never removed or edited", listings_stay)
+    listings_stay = cards.all_changes(before.cards, (_, old_row, new_row) => {
+      was = old_row else return true
+      new_row is some(row) and is_same_listing(was, row)
+    })
+
+    kept_listings_stay =
+      tx.keeps_rule("a listing is never removed, and only its label is edited", listings_stay)
     proved require kept_listings_stay
+
+    lead_corrects = cards.all_changes(before.cards, (key, old_row, _) => {
+      old_row is none
+        or (before.role(key.0, tx.user_id) == :lead and not before.withdrawals.has(key))
+    })
+
+    kept_lead_corrects =
+      tx.keeps_rule("only the lead corrects a label, and only a current card's", lead_corrects)
+    proved require kept_lead_corrects
 
     photographers_list = cards.all_changes(before.cards, ((wedding, _), _, _) => {
       before.role(wedding, tx.user_id) is some(:lead | :photographer)

@@ -9,6 +9,7 @@ fn is_allowed(user_id: Str, make_edit: fn(edit State)) -> Bool {
   for role in Role.all { before.crew.insert(("w", role.name), role) }
   before.cards.insert(("w", "c"), card("A1"))
   before.withdrawals.insert(("w", "c"), Private("w", Moment.epoch()))
+  before.cards.insert(("w", "current"), card("A2"))
   before.roll.insert(("w", "e"), entry("A1"))
   store_file(edit before, "vows")
   before.damaged.insert(file_key("vows"), ())
@@ -58,9 +59,26 @@ test "a crew has at most 200 people" {
   expect allowed == (size == 200)
 }
 
-test "a listing is never removed or edited" {
-  expect not is_allowed("lead", state => state.cards.put(("w", "c"), card("B1")))
-  expect not is_allowed("lead", state => state.cards.remove(("w", "c")))
+test "a listing is never removed, and only its label is edited" {
+  key = ("w", each("c", "current"))
+  expect not is_allowed("lead", state => state.cards.remove(key))
+
+  same = Card { label: "B1", listed_by: "lead", listed_at: Moment.epoch(), files: Frozen.of([]) }
+  listed = ListedFile { name: "a", length: 0, sha256: "0".repeat(64), shot: none }
+  for edited in [
+    Private("w", Card { ..same, listed_by: "photographer" }),
+    Private("w", Card { ..same, listed_at: Moment.epoch() + 1s }),
+    Private("w", Card { ..same, files: Frozen.of([listed]) }),
+    Private("x", same),
+  ] {
+    expect not is_allowed("lead", state => state.cards.put(key, edited))
+  }
+}
+
+test "only the lead corrects a label, and only a current card's" {
+  (user, id) = (each("lead", "photographer", "assistant", "stranger"), each("c", "current"))
+  allowed = is_allowed(user, state => state.cards.put(("w", id), card("B1")))
+  expect allowed == (user == "lead" and id == "current")
 }
 
 test "only photographers list cards" {

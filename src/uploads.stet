@@ -51,7 +51,7 @@ fn upload(
   card: Str,
   number: Int,
 ) {
-  // A listing never changes, so this is still true when the body has arrived.
+  // A listing's files never change, so this is still true when the body has arrived.
   listed = database.read(request, state => {
     listed_file(state, access.viewer_for(state, caller, wedding, :upload), card, number)
   })
