@@ -25,7 +25,11 @@ pub fn add_routes(edit router: http.Router<Text>) {
     group.write("POST /weddings/:wedding/cards", create)
   })
 
-  router.write("PUT /weddings/:wedding/cards/:card/label", correct_label)
+  // A correction saves its card's whole listing again.
+  router.with(http.Options { cpu: 5s }, group => {
+    group.write("PUT /weddings/:wedding/cards/:card/label", correct_label)
+  })
+
   router.write("POST /weddings/:wedding/cards/:card/withdraw", withdraw)
   router.read("GET /weddings/:wedding/cards", list)
   router.read("GET /weddings/:wedding/cards/:card", show)

@@ -14,7 +14,8 @@ data Made is Json { id: Text }
 data Shot { camera: Text, captured_at: Moment, counter: Int }
 data File { name: Text, length: Int, sha256: Text, shot: Shot? }
 data Listing is Json { label: Text, files: List<File> }
-data Card is Json { files_to_upload: Int, waiting_for_cards: Int, safe_to_erase: Bool }
+data NewLabel is Json { label: Text }
+data Card is Json { label: Text, files_to_upload: Int, waiting_for_cards: Int, safe_to_erase: Bool }
 data Cards is Json { cards: List<Card> }
 data Gaps is Json { gaps: List<Made> }
 data NewEntry { label: Text, holder: Text, camera: Text }
@@ -39,11 +40,34 @@ fn list_card(api: web.Client, wedding: Str, listing: Listing) -> Text {
   api.post_json<Made>("/weddings/{wedding}/cards", json.encode(listing)).id
 }
 
+// Corrects each of the first four cards twice.
+fn try_corrections(api: web.Client, wedding: Str, ids: [Text]) {
+  var slowest = 0s
+  for prefix in ["x", "y"] {
+    for card, id in ids[..4] {
+      body = json.encode(NewLabel { label: prefix + card.zero_pad(199) })
+      began = Clock.monotonic()
+      request = web.Request { method: "PUT", body: :json(body) }
+      status = api.send("/weddings/{wedding}/cards/{id}/label", request).status()
+      if status != 204 { panic("a correction got {status}") }
+      slowest = max(slowest, Clock.monotonic() - began)
+    }
+  }
+
+  if slowest > 2s { panic("a correction took {slowest}") }
+  labels = api.get_json<Cards>("/weddings/{wedding}/cards").cards.map(card => card.label)
+  if labels.size != ids.size or labels[..4] != List.filled_by(4, card => "y{card.zero_pad(199)}") {
+    panic("the labels are wrong")
+  }
+
+  Console.print("  and {slowest} for the slowest correction")
+}
+
 // Lists 200,000 files with the longest names, and with a gap after nearly every one. The counter
 // moves by `step`, and one that keeps falling is the most work to put in order.
 fn try_largest_wedding(api: web.Client, card_count: Int, camera_count: Int, step: Int) {
   (wedding, files_each) = (new_wedding(api), 200_000 / card_count)
-  var began = Clock.monotonic()
+  var began = Clock.monotonic(), ids = List<Text>()
   for card in 0..card_count {
     files = List.filled_by(files_each, i => {
       n = card * files_each + i
@@ -56,7 +80,7 @@ fn try_largest_wedding(api: web.Client, card_count: Int, camera_count: Int, step
       File { name: n.zero_pad(255), length: 256 << 30, sha256: n.zero_pad(64), shot }
     })
 
-    _ = list_card(api, wedding, Listing { label: card.zero_pad(200), files })
+    ids.push(list_card(api, wedding, Listing { label: card.zero_pad(200), files }))
   }
 
   Console.print("{card_count} cards, {camera_count} cameras: {Clock.monotonic() - began} to list")
@@ -97,6 +121,7 @@ fn try_largest_wedding(api: web.Client, card_count: Int, camera_count: Int, step
   }
 
   Console.print("  and {Clock.monotonic() - began} for the roll, and the cards that it holds")
+  try_corrections(api, wedding, ids)
 }
 
 fn enter(api: web.Client, wedding: Str, cards: [NewEntry]) -> Roll {
