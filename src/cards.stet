@@ -11,6 +11,7 @@ import ./counters { Counter }
 import ./damage
 import ./erasing { CardReport }
 import ./paging
+import ./roll
 import ./roll_call
 import ./state {
   Card, database, FileName, Length, ListedFile, max_files_per_wedding, Name, Shot, State,
@@ -136,6 +137,7 @@ fn correct_label(
     check_label_is_free(state, viewer, card, new.label)
     saved = viewer.open(row)
     state.cards.put(viewer.key(card), Private(wedding, Card { ..saved, label: new.label }))
+    roll.end_verdicts(edit state, viewer, saved.label, new.label)
     http.empty(204)
   })
 }

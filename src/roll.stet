@@ -106,3 +106,14 @@ fn give_verdict(
     http.json_of(200, entry_view(entry, excused, listings))
   })
 }
+
+// Call this when a card's label changes. A card has now had both labels since any verdict on them,
+// which the stored listings won't always show.
+pub fn end_verdicts(edit state: State, viewer: Viewer, old_label: Str, new_label: Str) {
+  label_keys = [unicode.name_key(old_label), unicode.name_key(new_label)]
+  for (id, entry) in roll_call.entries(state, viewer) {
+    if entry.excuse is not none and label_keys.has(unicode.name_key(entry.label)) {
+      state.roll.put(viewer.key(id), Private(viewer.wedding(), Entry { ..entry, excuse: none }))
+    }
+  }
+}

@@ -159,6 +159,41 @@ test "a listing ends an earlier verdict for good, even if the clock has been set
   })
 }
 
+test "a correction doesn't bring back a verdict that its card's listing had ended" {
+  with_server(() => {
+    crew = new_crew()
+    _ = crew.enter([entry("A1", "R5"), entry("B1", "R5")])
+    for place in 0..2 {
+      expect crew.give_verdict(place, "lost", "in the lake").status() == 200
+    }
+
+    card = crew.store_card("a1", from_camera("R5", 1, 1))
+    expect crew.correct(card, "A2").status() == 204
+    expect crew.statuses() == ["out", "lost"] and not crew.is_safe(card)
+    expect crew.give_verdict(0, "lost").status() == 200 and crew.is_safe(card)
+  })
+}
+
+test "a correction ends a verdict on its new label for good, even if its card was listed first" {
+  is_withdrawn = each(false, true)
+  with_server(() => {
+    crew = new_crew()
+    _ = crew.enter([entry("A1", "R5")])
+    card = crew.list_card("A-1", from_camera("R5", 1, 1))
+    expect crew.give_verdict(0, "lost", "in the lake").status() == 200
+    expect crew.correct(card, " a1").status() == 204 and crew.statuses() == ["in"]
+
+    gone = if is_withdrawn {
+      crew.lead.post("{card}/withdraw", "")
+    } else {
+      crew.correct(card, "B")
+    }
+
+    expect gone.status() == 204
+    expect crew.statuses() == ["out"] and crew.roll().text_at("cards.0.note") == ""
+  })
+}
+
 test "a verdict that races its card's listing never outlasts it" {
   with_server(() => {
     crew = new_crew()

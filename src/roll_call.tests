@@ -206,6 +206,7 @@ type Step =
   | enter(Label, Body?)
   | list(Label, Body, second_camera: Body?, is_uploaded: Bool)
   | withdraw(Label)
+  | correct(Label, to: Label)
   | give_verdict(Label, is_lost: Bool)
   | restart
 
@@ -259,6 +260,14 @@ fn Plain.take_step(edit self, crew: Crew, step: Step, number: Int) {
     :withdraw(label) => if @current.swap_remove(label) is some(card) {
       expect crew.lead.post("{card.path}/withdraw", "").status() == 204
       expect crew.waiting([card.path]) == [0] and not crew.is_safe(card.path)
+    }
+    :correct(label, to) => {
+      path = copy (@current.get(label) else return).path
+      is_taken = to != label and @current.has(to)
+      expect crew.correct(path, "{to.name} ").status() == if is_taken { 409 } else { 204 }
+      if is_taken { return }
+      @current[to] = @current.swap_remove(label) else panic("it was just found")
+      if edit @roll.get(to) is some(entered) { entered.verdict = none }
     }
     :give_verdict(label, is_lost) => {
       place = @roll.keys().find(label) else return
