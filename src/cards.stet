@@ -7,6 +7,7 @@ import server/http { Created, Reply, Request, Response, SignedIn }
 import server/private_rows { Private }
 import server/verbs { Verbs }
 import ./access { Viewer }
+import ./corrections
 import ./counters { Counter }
 import ./damage
 import ./erasing { CardReport }
@@ -137,6 +138,7 @@ fn correct_label(
     check_label_is_free(state, viewer, card, new.label)
     saved = viewer.open(row)
     state.cards.put(viewer.key(card), Private(wedding, Card { ..saved, label: new.label }))
+    corrections.record(edit state, viewer, saved.label, new.label)
     roll.end_verdicts(edit state, viewer, saved.label, new.label)
     http.empty(204)
   })

@@ -5,6 +5,7 @@ import server/http { Request, Response, SignedIn }
 import server/private_rows { Private }
 import server/verbs { Verbs }
 import ./access
+import ./corrections
 import ./counters { Span }
 import ./gaps { Kind }
 import ./paging { PageSize }
@@ -82,12 +83,17 @@ fn review(
   gap: Str,
   new: NewReview,
 ) -> Response {
-  // A survey is too slow to make other writers wait for. A card that's listed before the review is
-  // saved has the same effect as one that's listed just after.
+  // A survey is too slow to make other writers wait for. A card that's listed or corrected before
+  // the review is saved has the same effect as it would just after.
   subject = database.read(request, state => {
-    findings = survey.findings(state, access.viewer_for(state, caller, wedding, :manage))
+    viewer = access.viewer_for(state, caller, wedding, :manage)
+    findings = survey.findings(state, viewer)
     found = error.found(findings.first_where(finding => finding.id == gap))
-    Subject { camera: found.camera, gap: found.gap }
+    Subject {
+      camera: found.camera,
+      gap: found.gap,
+      corrections_seen: corrections.count(state, viewer),
+    }
   })
 
   database.write(request, caller, (state, tx) => {

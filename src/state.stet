@@ -41,12 +41,16 @@ pub data ListedFile { name: FileName, length: Length, sha256: Checksum, shot: Sh
 // Every upload reads its card, so `files` is shared and not copied.
 pub data Card { label: Name, listed_by: Text, listed_at: Moment, files: Frozen<List<ListedFile>> }
 
+// A change of a card's label. `is_shared` says that a withdrawn card had the old label too.
+pub data Correction { old_label: Name, new_label: Name, is_shared: Bool }
+
 // What the lead makes of a gap. Every verdict but `searching` settles it.
 pub type Verdict = searching | deleted | lost | false_alarm
 pub type Note = Text where it.size <= 2_000
 
-// The gap as the lead saw it. Reviews from the first releases don't have one.
-pub data Subject { camera: Text, gap: Gap }
+// The gap as the lead saw it, with the labels that its cards had after that many corrections.
+// Reviews from the first releases don't have one.
+pub data Subject { camera: Text, gap: Gap, corrections_seen: Int = 0 }
 pub data Review { verdict: Verdict, note: Note, reviewed_at: Moment, subject: Subject? = none }
 
 // Why the lead has stopped waiting for a card. `id` comes from `tx.new_id`, as a card's does, so it
@@ -69,6 +73,9 @@ pub type State {
 
   // When the lead withdrew a card's listing, by card id.
   pub withdrawals: store.Table<(Text, Text), Private<Moment>> = store.Table(),
+
+  // Numbered from 0, in the order that they were made.
+  pub corrections: store.Table<(Text, Int), Private<Correction>> = store.Table(),
 
   // By checksum.
   pub files: store.Table<(Text, Text), Private<File>> = store.Table(),
@@ -125,8 +132,18 @@ pub State is saved_state.Stored {
 
   fn rules(before: State, after: State, edit tx: Tx) {
     // A new table won't compile until it's listed here.
-    State { weddings, crew, cards, withdrawals, files, damaged, last_counters, reviews, roll } =
-      after
+    State {
+      weddings,
+      crew,
+      cards,
+      withdrawals,
+      corrections,
+      files,
+      damaged,
+      last_counters,
+      reviews,
+      roll,
+    } = after
 
     weddings_stay = weddings.all_old_rows(before.weddings, _ => false)
     kept_weddings_stay = tx.keeps_rule("a wedding is never removed or replaced", weddings_stay)
@@ -164,6 +181,13 @@ pub State is saved_state.Stored {
     kept_lead_corrects =
       tx.keeps_rule("only the lead corrects a label, and only a current card's", lead_corrects)
     proved require kept_lead_corrects
+
+    lead_records = corrections.all_changes(before.corrections, ((wedding, _), old_row, _) => {
+      before.role(wedding, tx.user_id) == :lead and old_row is none
+    })
+
+    kept_lead_records = tx.keeps_rule("only the lead records a correction, for good", lead_records)
+    proved require kept_lead_records
 
     photographers_list = cards.all_changes(before.cards, ((wedding, _), _, _) => {
       before.role(wedding, tx.user_id) is some(:lead | :photographer)

@@ -10,6 +10,7 @@ fn is_allowed(user_id: Str, make_edit: fn(edit State)) -> Bool {
   before.cards.insert(("w", "c"), card("A1"))
   before.withdrawals.insert(("w", "c"), Private("w", Moment.epoch()))
   before.cards.insert(("w", "current"), card("A2"))
+  before.corrections.insert(("w", 0), correction("A2"))
   before.roll.insert(("w", "e"), entry("A1"))
   store_file(edit before, "vows")
   before.damaged.insert(file_key("vows"), ())
@@ -22,6 +23,10 @@ fn is_allowed(user_id: Str, make_edit: fn(edit State)) -> Bool {
 
 fn card(label: Name) -> Private<Card> {
   Private("w", Card { label, listed_by: "lead", listed_at: Moment.epoch(), files: Frozen.of([]) })
+}
+
+fn correction(new_label: Name) -> Private<Correction> {
+  Private("w", Correction { old_label: "A-2", new_label, is_shared: false })
 }
 
 fn entry(label: Name) -> Private<Entry> {
@@ -79,6 +84,13 @@ test "only the lead corrects a label, and only a current card's" {
   (user, id) = (each("lead", "photographer", "assistant", "stranger"), each("c", "current"))
   allowed = is_allowed(user, state => state.cards.put(("w", id), card("B1")))
   expect allowed == (user == "lead" and id == "current")
+}
+
+test "only the lead records a correction, for good" {
+  (user, number) = (each("lead", "photographer", "assistant", "stranger"), each(0, 1))
+  allowed = is_allowed(user, state => state.corrections.put(("w", number), correction("B1")))
+  expect allowed == (user == "lead" and number == 1)
+  expect not is_allowed(user, state => state.corrections.remove(("w", 0)))
 }
 
 test "only photographers list cards" {

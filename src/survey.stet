@@ -3,6 +3,7 @@
 import codec
 import sha256
 import ./access { Viewer }
+import ./corrections
 import ./counters { Counter, LastCounter }
 import ./gaps { Gap }
 import ./sequence { Frame, Sighting }
@@ -54,7 +55,9 @@ pub fn findings(state: State, viewer: Viewer) -> List<Finding> {
         found[at].id = stray.id
         found[at].review = stray.review
       } else if stray.is_open() and not now.fills(stray.gap) {
-        found.push(Finding { ..stray, gap, is_outdated: true })
+        subject = stray.review?.subject else panic("a stray review has a subject")
+        relabeled = corrections.relabeled(state, viewer, subject, now)
+        found.push(Finding { ..stray, gap: now.with_current_ends(relabeled), is_outdated: true })
       }
     }
   }

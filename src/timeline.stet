@@ -25,6 +25,11 @@ fn Timeline.position_of(self, frame: Frame) -> Size? {
   none
 }
 
+// Whether the frame is still there, on each of its cards.
+pub fn Timeline.has(self, frame: Frame) -> Bool {
+  @position_of(frame) is some(at) and frame.cards.all(card => @frames[at].cards.has(card))
+}
+
 // Whether the gap's ends are both still there, with nothing missing between them.
 pub fn Timeline.fills(self, gap: Gap) -> Bool {
   @position_of(gap.before) is some(from)
