@@ -15,7 +15,8 @@ import ./paging
 import ./roll
 import ./roll_call
 import ./state {
-  Card, database, FileName, Length, ListedFile, max_files_per_wedding, Name, Shot, State,
+  Card, database, FileName, is_label_free, Length, ListedFile, max_files_per_wedding, Name, Shot,
+  State, with_label,
 }
 import ./survey
 import ./uploads
@@ -93,6 +94,10 @@ fn create(caller: SignedIn<Text>, request: Request, wedding: Str, new: NewCard) 
 
 // An assistant goes by the label, and could erase the wrong one of two cards that share it.
 fn check_label_is_free(state: State, viewer: Viewer, id: Str, label: Str) {
+  claim if succeeds {
+    is_label_free(state, viewer.key(id), unicode.name_key(label))
+  }
+
   label_key = unicode.name_key(label)
   for row in state.cards.all().under(viewer.wedding()) {
     if row.key().1 == id or state.withdrawals.has(row.key()) { continue }
@@ -137,9 +142,10 @@ fn correct_label(
 
     check_label_is_free(state, viewer, card, new.label)
     saved = viewer.open(row)
-    state.cards.put(viewer.key(card), Private(wedding, Card { ..saved, label: new.label }))
+    state.cards.put(viewer.key(card), with_label(row, saved, new.label))
     corrections.record(edit state, viewer, saved.label, new.label)
     roll.end_verdicts(edit state, viewer, saved.label, new.label)
+    prove is_label_free(state, viewer.key(card), unicode.name_key(new.label))
     http.empty(204)
   })
 }

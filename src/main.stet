@@ -23,12 +23,13 @@ import ./weddings
 
 // A wedding's rows can only be read for someone on its crew. That takes this claim and the two in
 // access.stet. The rules also test a file's checksum, which its key shows anyway, and compare
-// listings.
+// listings and their labels.
 claim never uses private_rows.read_as except [
   access.viewer_for,
   access.writer_for,
   state.has_checksum,
   state.is_same_listing,
+  state.label_key,
 ]
 
 fn add_routes(edit router: http.Router<Text>) {

@@ -110,6 +110,8 @@ fn give_verdict(
 // Call this when a card's label changes. A card has now had both labels since any verdict on them,
 // which the stored listings won't always show.
 pub fn end_verdicts(edit state: State, viewer: Viewer, old_label: Str, new_label: Str) {
+  claim identical(state, State { ..old state, roll: state.roll })
+
   label_keys = [unicode.name_key(old_label), unicode.name_key(new_label)]
   for (id, entry) in roll_call.entries(state, viewer) {
     if entry.excuse is not none and label_keys.has(unicode.name_key(entry.label)) {

@@ -1,5 +1,6 @@
 // The stored data, and the rules that every change to it has to follow. Each change is synced to
 // disk before its response is sent.
+import unicode
 import server/attachments { File }
 import server/private_rows { Private }
 import server/saved_state { Tx }
@@ -106,12 +107,46 @@ pub fn has_checksum(row: Private<File>, sha256: Str) -> Bool {
   row.read(private_rows.read_as(row.owner)) is some(file) and file.sha256 == sha256
 }
 
+// Returns the row of the same card under another label.
+pub fn with_label(row: Private<Card>, card: Card, label: Name) -> Private<Card> {
+  proved require identical(row, Private(row.owner, card))
+  claim is_same_listing(row, result) and label_key(result) == unicode.name_key(label)
+
+  Private(row.owner, Card { ..card, label })
+}
+
 // Whether the rows are one listing, whatever their labels. Only the rules may ask.
 fn is_same_listing(a: Private<Card>, b: Private<Card>) -> Bool {
   reader = private_rows.read_as(a.owner)
   a.read(reader) is some(card)
     and b.read(reader) is some(other)
     and other == Card { ..card, label: other.label }
+}
+
+// The card's label, in the form that's compared. Only the rules may ask.
+fn label_key(row: Private<Card>) -> Text {
+  card = row.read(private_rows.read_as(row.owner)) else panic("a row is open to its owner")
+  unicode.name_key(card.label)
+}
+
+fn has_no_other_with(state: State, key: (Text, Text), wanted: Text) -> Bool {
+  claim result == is_label_free(state, key, wanted)
+
+  for row in state.cards.all().under(key.0) {
+    if row.key().1 == key.1 or state.withdrawals.has(row.key()) { continue }
+    if label_key(row.value()) == wanted { return false }
+  }
+
+  true
+}
+
+// Whether every card of the wedding that has the label, apart from the one at `key`, is withdrawn.
+pub spec fn is_label_free(state: State, key: (Text, Text), wanted: Text) -> Bool {
+  every id: Text {
+    if id != key.1 and state.cards.row((key.0, id)) is some(row) and label_key(row) == wanted {
+      state.withdrawals.row((key.0, id)) is not none
+    }
+  }
 }
 
 pub const database = saved_state.Database<State>.new()
@@ -181,6 +216,14 @@ pub State is saved_state.Stored {
     kept_lead_corrects =
       tx.keeps_rule("only the lead corrects a label, and only a current card's", lead_corrects)
     proved require kept_lead_corrects
+
+    labels_differ = cards.all_changes(before.cards, (key, _, new_row) => {
+      row = new_row else return true
+      has_no_other_with(after, key, label_key(row))
+    })
+
+    kept_labels_differ = tx.keeps_rule("no two current cards share a label", labels_differ)
+    proved require kept_labels_differ
 
     lead_records = corrections.all_changes(before.corrections, ((wedding, _), old_row, _) => {
       before.role(wedding, tx.user_id) == :lead and old_row is none

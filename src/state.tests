@@ -86,6 +86,17 @@ test "only the lead corrects a label, and only a current card's" {
   expect allowed == (user == "lead" and id == "current")
 }
 
+test "no two current cards share a label" {
+  expect not is_allowed("lead", state => state.cards.put(("w", "d"), card(" a2")))
+  expect not is_allowed("lead", state => {
+    for id in ["current", "d"] { state.cards.put(("w", id), card("B1")) }
+  })
+
+  // A card's own label and a withdrawn card's are free.
+  label = each(" a2", "A1")
+  expect is_allowed("lead", state => state.cards.put(("w", "current"), card(label)))
+}
+
 test "only the lead records a correction, for good" {
   (user, number) = (each("lead", "photographer", "assistant", "stranger"), each(0, 1))
   allowed = is_allowed(user, state => state.corrections.put(("w", number), correction("B1")))
