@@ -143,9 +143,9 @@ fn correct_label(
     check_label_is_free(state, viewer, card, new.label)
     saved = viewer.open(row)
     state.cards.put(viewer.key(card), with_label(row, saved, new.label))
+    prove is_label_free(state, viewer.key(card), unicode.name_key(new.label))
     corrections.record(edit state, viewer, saved.label, new.label)
     roll.end_verdicts(edit state, viewer, saved.label, new.label)
-    prove is_label_free(state, viewer.key(card), unicode.name_key(new.label))
     http.empty(204)
   })
 }
