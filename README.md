@@ -59,6 +59,7 @@ The rest are under `/weddings/ID`. The lead can do all that a photographer can.
 | `DELETE /crew/ID` | lead | Removes someone |
 | `POST /cards` | photographer | Takes a card's `label` and its `files` |
 | `GET /cards`, `GET /cards/ID` | crew | Says whether each is `safe_to_erase`, and if not, why |
+| `PUT /cards/ID/label` | lead | Corrects its `label` |
 | `POST /cards/ID/withdraw` | lead | Sets a mistaken listing aside, and frees its label |
 | `GET /cards/ID/files` | crew | Lists its files. `?stored=false` gives those still to upload |
 | `PUT`, `GET /cards/ID/files/N` | photographer | Stores or fetches the listing's Nth file, from 0 |
@@ -72,6 +73,11 @@ The rest are under `/weddings/ID`. The lead can do all that a photographer can.
 | `PUT /roll/ID` | lead | Takes a `note` and a `verdict` on a card that isn't listed: `unused` or `lost` |
 
 A long list comes in pages of `?limit=` (100, up to 1,000). Pass its `next` back as `?from=`.
+
+A corrected card goes by its new label in its report, in frames and gaps, and on the roll, and its
+old label is free. It keeps its id, its place, its files and its uploads, and gaps keep their ids
+and reviews. A label that another current card has gets 409 `label_taken`, so to swap two, go by way
+of a spare one. A withdrawn card gets 409 `card_is_withdrawn`.
 
 ## Gaps
 
@@ -94,7 +100,8 @@ fetches still try it. If the server was restarted while its disk took no writes,
 again.
 
 A search lasts until the lead settles it, or all of its frames are found. If its gap changes before
-then, the old one is listed last, as `outdated`, and still holds its cards.
+then, the old one is listed last, as `outdated`, and still holds its cards, even if their
+labels are corrected.
 
 Counters can't reveal a camera's missing first or last card, so keep a roll, or check the first and
 last frames in `GET /cameras`. Nor can they reveal a missing card whose frames are all on a mirror,
@@ -129,7 +136,7 @@ card's files.
 |-|-|
 | `in` | A current listing, which is one that isn't withdrawn, has the label. It has a picture from the entry's camera, if that names one. Uploads don't matter |
 | `wrong_camera` | A current listing has the label, but no such picture |
-| `unused`, `lost` | The lead said so, and no card has been listed under that label since. Only then is the note shown |
+| `unused`, `lost` | The lead said so, and no card has had that label since, by a listing or a correction. Only then is the note shown |
 | `out` | Otherwise |
 
 An entry that's `out` or `wrong_camera` is outstanding. It holds every current card that has a
@@ -153,8 +160,10 @@ Proved, taking the library's store and sign-in on trust:
   gaps that were found or by an outstanding entry. So the roll never makes a card safe.
 - An entry's status is the one in the table, given the stored listings and its verdict. A card's
   `waiting_for_cards` counts just the entries that hold it. No route removes an entry.
-- No route removes or edits a listing, or removes a stored file. Only a copy with the same checksum
-  can take a file's place.
+- No route removes a listing, changes anything of it but its label, or removes a stored file. Only
+  a copy with the same checksum can take a file's place.
+- No route gives a card a label that another current card of its wedding has, or changes a withdrawn
+  card's label.
 - Merging a camera's files into frames leaves no file out, and puts no frame on a card that has no
   file with its counter. If two cards have copies of a file that isn't empty, or files with one
   counter within two seconds, as a RAW and its JPEG are, a frame is on both. No two frames have one
@@ -168,10 +177,10 @@ Proved, taking the library's store and sign-in on trust:
     counter from 1 up to where a fall lands, and the rest of the range if 200 or fewer were left.
   - A gap lies between two neighboring frames, and names only counters between them. If the counter
     is never reset and makes less than a full turn, no gap names a counter that's on any card.
-- Listings, files, reviews and the roll are read only for the wedding's crew. Only its photographers
-  and lead add cards and files, and only its lead changes its crew, cameras, withdrawals, reviews
-  and roll. The check of a caller's role lets in exactly the roles that may take the action that
-  it's asked about.
+- Listings, files, reviews and the roll are read only for the wedding's crew, and by the store's
+  own rules. Only its photographers and lead add cards and files, and only its lead changes its
+  crew, cameras, labels, withdrawals, reviews and roll. The check of a caller's role lets in exactly
+  the roles that may take the action that it's asked about.
 
 Only tested:
 - That a frame isn't counted again at a later time.
@@ -180,10 +189,12 @@ Only tested:
   clock back is followed from its listings to the gaps and the held cards. That's what shows, from
   end to end, that a rollover or a mirror makes no gap.
 - That a review stays with its gap, and that a search outlasts a change to its gap.
+- That a correction is accepted when it should be, leaves the stored files as they were, and ends
+  the verdicts on both of its labels, and that a search follows its card to the new label.
 - Entering cards and verdicts, and the roll's reply, with its order, notes, `not_on_roll` and
   `complete`. Also that a card listed after a verdict counts as later, even if the clock was set
-  back. Random runs of entries, listings, withdrawals, verdicts and restarts are compared with a
-  plain model.
+  back. Random runs of entries, listings, corrections, withdrawals, verdicts and restarts are
+  compared with a plain model.
 - That each route asks about the right action, which is what keeps gaps, frames and pictures from
   assistants. Every route under a wedding is tried in every role.
 - That no reply tells an assistant a frame's counter or how a gap was settled, or tells another crew
