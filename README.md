@@ -154,41 +154,45 @@ and note. The holder is any name, and needs no account.
 
 ## What's proved, and what isn't
 Proved, taking the library's store and sign-in on trust:
-- A card's report says that it's safe only if every file on its stored listing has a stored file of
-  that length and checksum, which isn't marked as damaged. It does say so then, unless the card is
-  withdrawn or held. On every route, the held cards are exactly those described above, beside the
-  gaps that were found or by an outstanding entry. So the roll never makes a card safe.
-- An entry's status is the one in the table, given the stored listings and its verdict. A card's
-  `waiting_for_cards` counts just the entries that hold it. No route removes an entry.
+- A card is called safe only if every file that it lists is stored, with that length and checksum,
+  and isn't marked as damaged. It's then called safe unless it's withdrawn, held by the roll, or
+  waiting for the lead. So the roll never makes a card safe.
+- A current card waits for the lead just when a gap that needs the lead names its label, spelled
+  exactly the same. That's a gap marked `searching`, or an unreviewed one that isn't `deletions`.
+- An entry's status is the one in the table, given the stored listings and its verdict. The roll
+  holds just the cards that are described above, and `waiting_for_cards` counts the entries that
+  hold each. No route removes an entry.
 - No route removes a listing, changes anything of it but its label, or removes a stored file. Only
   a copy with the same checksum can take a file's place.
 - No route gives a card a label that another current card of its wedding has, or changes a withdrawn
   card's label.
 - Merging a camera's files into frames leaves no file out, and puts no frame on a card that has no
-  file with its counter. If two cards have copies of a file that isn't empty, or files with one
-  counter within two seconds, as a RAW and its JPEG are, a frame is on both. No two frames have one
-  counter within two seconds.
-- Different pictures with one counter stay different frames. Each file is in a frame whose time and
-  cards come only from files that are linked to it, by a chain of equal checksums or of times within
-  two seconds. An empty file's checksum links nothing.
+  file with its counter. No two frames have one counter within two seconds.
+- If two files with one counter are copies that aren't empty, or were shot within two seconds, as a
+  RAW and its JPEG are, one frame is on both of their cards. Files that aren't linked by a chain of
+  such pairs stay different frames, even if they share a counter.
 - Given a camera's frames in order and its last counter:
   - A step from that counter to 0 or 1 is never a gap.
-  - Every counter that a rise jumps over is reported, as a gap of the kind in the table. So is every
-    counter from 1 up to where a fall lands, and the rest of the range if 200 or fewer were left.
+  - Where the counter rises, every number that it skips is in a gap, of the kind in the table.
+  - Where it falls, every number that it skips from 1 upward is in a gap. So is the rest of its
+    range, if 200 or fewer were left.
   - A gap lies between two neighboring frames, and names only counters between them. If the counter
-    is never reset and makes less than a full turn, no gap names a counter that's on any card.
-- Listings, files, reviews and the roll are read only for the wedding's crew, and by the store's
-  own rules. Only its photographers and lead add cards and files, and only its lead changes its
-  crew, cameras, labels, withdrawals, reviews and roll. The check of a caller's role lets in exactly
-  the roles that may take the action that it's asked about.
+    is never reset and makes less than a full turn, no gap names a counter that's on any card. An
+    `outdated` search may, since it shows its gap as it was.
+- Only a wedding's crew can read its listings, files, reviews and roll. Only its photographers and
+  lead add cards and files, and only its lead changes its crew, cameras, labels, withdrawals,
+  reviews and roll. The check of a caller's role lets in exactly the roles that may take the action
+  that it's asked about.
 
 Only tested:
-- That a frame isn't counted again at a later time.
-- The order of the frames, the kind of gap at a fall, and finding a wedding's files and reviews. A
-  simulated camera that mirrors, writes RAW and JPEG, deletes, resets, loses cards and sets its
-  clock back is followed from its listings to the gaps and the held cards. That's what shows, from
-  end to end, that a rollover or a mirror makes no gap.
-- That a review stays with its gap, and that a search outlasts a change to its gap.
+- The way from a wedding's listings to its list of gaps, which the proofs about gaps and waiting
+  cards rely on. That's finding its files and reviews, putting the frames in order, counting none
+  again at a later time, telling a rollover from a reset, and the kind of gap at a fall. A simulated
+  camera that mirrors, writes RAW and JPEG, deletes, resets, loses cards and sets its clock back is
+  followed all the way to the held cards. That's what shows that a rollover or a mirror makes no
+  gap. The tests miss a reset within one second, which makes a false gap (REVIEWS.md).
+- That a review stays with its gap, and that a search keeps holding its cards when its gap changes.
+  REVIEWS.md has two cases in which a search lets go too soon.
 - That a correction is accepted when it should be, leaves the stored files as they were, and ends
   the verdicts on both of its labels, and that a search follows its card to the new label.
 - Entering cards and verdicts, and the roll's reply, with its order, notes, `not_on_roll` and
