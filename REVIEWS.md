@@ -69,3 +69,87 @@ These follow the rules as they're written, but could hurt. Each was tried.
 The limits that were accepted before behave as they're described: a JPEG mirror hides a lost RAW
 card, a fast rollover or a clock that's set back between cards can hide a card, a main card doesn't
 wait if only its mirror has the last frame, and damage goes unseen until a fetch reads it.
+
+## 2027-01-09, of a9470c8
+The code is as it was for the review above, so its three bugs are still open. This one looked
+elsewhere, on the built server:
+- Over 50,000 random days, with fractions of a second, mirrors that round, cards that are put back
+  and resets on a card that stays in. In 17,000 of them the clock was set back within README.md's
+  limits and there was no reset, and all of those came out in order.
+- Searches of mirrored cards, and paging through gaps while they change.
+- Data saved by 2de8134 and by b531fd2, a journal that's cut or changed, a lost folder of pictures,
+  and a second server on the same data.
+- A 5 GiB file, resumed fetches of a damaged copy, reused idempotency keys, losing a role or logging
+  out during an upload, a full crew, and odd capture times.
+- A wedding with all of its 200,000 files uploaded, then a restart, and 100 callers at once.
+
+No stored picture was lost, and no request failed under load. There are four more bugs, numbered on
+from those above. The cases are set up in the same way.
+
+### Bugs
+**4. A reset is missed once a later card goes past the old counters, which can hide a missing card.**
+- Input: A1 has 61 to 200 from second 0. The counter is reset with A1 still in, so it also has 1 to
+  20 from second 480. A2, with 21 to 205, is never listed. A3 has 206 to 305 from second 3600.
+- Right: one reset, and one `missing_card` of 185 frames, between 20 and 206. Both cards wait. By
+  NOTES.md, frames are only late by the clock if fewer than ten separate them from the earlier
+  ones, and here 40 do. None of README.md's limits fits. The reset is seen while A1 is the only
+  card, and the missing card is too if A3 starts at 200.
+- Got: no reset, and 1 to 20 come first. There are two `deletions`, of 40 and 5 frames, and **both
+  cards are safe to erase.**
+- If A3 starts at 301 the cards do wait, but the reset is still lost, and 140 frames are called
+  missing in place of 280.
+- A reset's frames also get put in an earlier gap. A1 has 9801 to 9900 from second 0. A3 has 201 to
+  300 from second 3600, and then 1 to 40 from second 4000. That's one gap of 299 frames and a reset,
+  but it gave gaps of 99 and 160, and no reset.
+
+**5. A search lets go of a card that's listed again, if the card has a mirror.** Unlike in bug 2,
+the label is spelled the same.
+- Input: A1 has RAW files of 1 to 9 and 13 to 20, and M1 has their JPEGs. Both are listed under
+  camera R6 by mistake. The lead marks the gap `searching`, and withdraws A1. The same files are
+  listed under R5, as A1.
+- Right: A1 waits for the lead, by rule 6, as it does if there's no M1. It's the only card that the
+  RAW files of 10 to 12 could be recovered from.
+- Got: A1 is safe to erase. The search is still open, but now names only `["M1"]`.
+- It's the same if the camera was right all along, and A1 is listed again with just 1 to 8, as a
+  failing card might be read.
+
+**6. A clock that's set back isn't followed if a reset comes before it has caught up.** On a camera
+that starts each card at 1, it's enough to put the clock back an hour and change cards in that hour.
+- Input: A1 has 1 to 200 from second 0, and 201 to 220 from second 100. Then A2 has another 1 to 100
+  from second 200.
+- Right: A1's 220 frames and then A2's 100, with one reset and no gap, and both cards safe. One card
+  has both sides of the change, as README.md asks. The clock didn't go back past a reset, since
+  there hadn't been one yet. That's the answer if A2 starts at second 700. If the limit is meant to
+  cover a later reset too, README.md has to say so.
+- Got: two resets, and three `missing_card` gaps of 133, 67 and 34 frames, though nothing is
+  missing. Both cards wait, and 200 is the `last_frame`.
+
+**7. Paging through the gaps skips open ones if an earlier one goes away.** The cards stay held, so
+this only misleads.
+- Input: A1 has 1, 4 and 7, and the lead marks both gaps `searching`. Another card has 2 and 5, with
+  frame N at second 3 × N on both, so four gaps are open. The lead goes through
+  `GET /gaps?open=true&limit=1`, settling each page's gap and passing `next` back as `from`.
+- Right: all four are shown. README.md gives that as the way to read a long list.
+- Got: three, and then `next: null`. The search between 4 and 7 is never shown.
+- A `missing_card` is skipped in the same way if someone lists a card between two pages, and it
+  fills a gap on the first.
+
+### For the owner to decide
+These follow the rules as they're written, but could hurt. Each was tried.
+
+7. **A few frames on a second card make a lost card pass for deletions.** A1 has 1 to 200 and A3 has
+   501 to 700, which is a `missing_card`. A card from the other slot has every tenth frame from 205
+   to 495, as it might if it took the video clips. Once it's listed there are 31 `deletions`, 270
+   frames are still missing, and every card is safe. README.md's list of unnoticed cards leaves
+   this out.
+8. **Pictures left on a card from another job can fill a gap.** A1 has 1 to 20, and A3 has 41 to 60
+   and a week-old 21 to 40. There's no gap, and both are safe. The old counters have to fit the gap
+   for this.
+9. **A gap's `lost` comes back, though the card turned up.** The lead settles 21 to 40 as `lost`.
+   The card is then listed, and withdrawn with nothing uploaded. The gap is back, already settled,
+   and its neighbors are safe. On the roll, that listing would have ended the verdict for good.
+10. **A search that an early release saved ends without a word.** As NOTES.md says, it's dropped
+    when its gap changes. With data from 2de8134, finding one of three frames made the card safe.
+    Nothing shows the lead which searches need to be given again.
+11. **Settling an outdated search can't be repeated.** The search and its note leave the list, so a
+    retry gets 404 though it worked, even under the same idempotency key.
