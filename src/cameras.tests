@@ -179,3 +179,44 @@ test "a card that's put back in a camera that starts each card at 1 makes a gap 
     expect cards.all(card => crew.is_safe(card))
   })
 }
+
+test "a reset is still seen once a later card goes past the old counters" {
+  a3_first = each(206, 301)
+  with_server(() => {
+    crew = new_crew()
+    a1 = crew.store_card("A1", pictures(61, 200) + pictures(1, 20, 480))
+    a3 = crew.store_card("A3", pictures(a3_first, a3_first + 99, 3_600))
+    expect ["resets", "first_frame.counter", "last_frame.counter"].map(name => crew.count(name))
+      == [1, 61, a3_first + 99]
+    crew.expect_one_missing_card(before: 20, after: a3_first)
+    expect crew.waits(a1) and crew.waits(a3)
+
+    a2 = crew.store_card("A2", pictures(21, a3_first - 1, 600))
+    expect crew.gaps().int_at("gaps.size") == 0 and [a1, a2, a3].all(card => crew.is_safe(card))
+  })
+}
+
+test "the frames after a reset aren't put in an earlier gap" {
+  with_server(() => {
+    crew = new_crew()
+    _ = crew.list_card("A1", pictures(9_801, 9_900))
+    _ = crew.list_card("A3", pictures(201, 300, 3_600) + pictures(1, 40, 4_000))
+    expect ["rollovers", "resets", "last_frame.counter"].map(name => crew.count(name)) == [1, 1, 40]
+
+    gaps = crew.gaps()
+    expect gaps.int_at("gaps.size") == 1 and gaps.text_at("gaps.0.kind") == "missing_card"
+    facts = ["before.counter", "after.counter", "missing_frames"]
+    expect facts.map(name => gaps.int_at("gaps.0.{name}")) == [9_900, 201, 299]
+  })
+}
+
+test "a clock that's set back is followed though nine frames are missing at the change" {
+  with_server(() => {
+    crew = new_crew()
+    card = crew.store_card("A1", pictures(100, 130, 3_600) + pictures(140, 160, 200))
+    gaps = crew.gaps()
+    expect gaps.int_at("gaps.size") == 1 and gaps.text_at("gaps.0.kind") == "deletions"
+    expect gaps.int_at("gaps.0.missing_frames") == 9
+    expect crew.count("resets") == 0 and crew.is_safe(card)
+  })
+}

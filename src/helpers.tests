@@ -108,6 +108,11 @@ pub fn Crew.is_safe(self, card: Str) -> Bool {
   @assistant.get(card).json_at("safe_to_erase") == "true"
 }
 
+pub fn Crew.waits(self, card: Str) -> Bool {
+  report = @assistant.get(card)
+  report.json_at("waiting_for_lead") == "true" and report.json_at("safe_to_erase") == "false"
+}
+
 // One of the numbers that sum up the first camera.
 pub fn Crew.count(self, name: Str) -> Int {
   @lead.get("{@path}/cameras").int_at("cameras.0.{name}")
