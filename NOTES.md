@@ -65,6 +65,9 @@
 - Frames whose counter falls were only late by the clock if a card from before the fall is still in
   use, they repeat no counter, and fewer than ten frames separate them from the earlier ones. A fall
   within 2 seconds only has to repeat no counter.
+- Those fewer than ten are counted up to the next earlier frame above the fall, from a frame that
+  was shot while a card from the fall or before it was still in use. Or they're counted up to the
+  fall from an earlier frame on its own card, with no rollover between.
 - Two frames are 15 minutes apart whichever has the later time.
 - Counter 0 is never reported as missing.
 - A gap whose ends, size or kind change is a new gap, with no review. Settling it doesn't end a

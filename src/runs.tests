@@ -1,5 +1,3 @@
-import ./counters { Counter }
-
 // Some frames in a row, which are shot three seconds apart by a clock that's right.
 type Skipped = Int where 0 <= it <= 120
 type Count = Int where 1 <= it <= 30

@@ -124,6 +124,48 @@ test "a fall on one card is a reset, unless it comes within ten frames of the ea
   expect counters_of([shot("a", 11, 0), shot("a", 12, 10), shot("a", 1, 60)]) == [1, 11, 12]
 }
 
+// Frames that are three seconds apart.
+fn shots(card: Str, first: Int, last: Int, from_second: Int) -> List<Sighting> {
+  List.filled_by(last - first + 1, i => shot(card, first + i, from_second + 3 * i))
+}
+
+fn keeps_order(files: List<Sighting>) -> Bool {
+  counters_of(files) == files.map(file => Int(file.counter))
+}
+
+test "a later card doesn't make a reset's frames reach the earlier ones" {
+  first = shots("a", 61, 200, 0) + shots("a", 1, 20, 480)
+  expect keeps_order(first + shots("b", each(21, 55), 60, 600) + shots("c", 206, 305, 3_600))
+}
+
+test "a reset doesn't fill a gap that begins at the rollover" {
+  card = each("a", "b")
+  expect keeps_order(
+    shots(card, 9_901, 9_999, 0) + shots("b", 201, 300, 3_600) + shots("b", 1, 40, 4_000)
+  )
+}
+
+test "the clock may be set back after a reset that left the card in" {
+  before = shots("a", 61, 200, 0) + shots("a", 1, 20, 480) + shots("b", 206, 305, 3_600)
+  expect keeps_order(before + shots("b", 306, 320, each(500, 3_660)))
+}
+
+test "the clock may be set back between two cards whose times overlap, even past a lost one" {
+  (next, from_second) = each((201, -300), (201, 300), (401, 300), (401, 301))
+  expect keeps_order(shots("a", 1, 200, 0) + shots("b", next, next + 199, from_second))
+}
+
+test "the clock may be set back to before frames were deleted" {
+  before = shots("a", 1, 50, 0) + shots("a", 81, 100, 240) + shots("a", 131, 150, 390)
+  expect keeps_order(before + shots("a", 151, 400, each(-60, 60)))
+}
+
+test "a card is left in the order of its times, however many resets could fill its gaps" {
+  high = List.filled_by(21, i => shot("a", 100 * (i + 1), 10 * i))
+  low = List.filled_by(20, i => shot("a", 100 * (20 - i) + 50, 1_000 + 10 * i))
+  expect keeps_order(high + low)
+}
+
 test "a fall on one card is a reset if it goes on to repeat a counter" {
   first = [shot("a", 2, 0), shot("a", 3, 10)]
   expect counters_of(first + [shot("a", 1, 60), shot("a", 2, 70)]) == [2, 3, 1, 2]
