@@ -129,10 +129,12 @@ pub fn Crew.expect_one_missing_card(self, before: Int, after: Int) {
   expect found.int_at("gaps.0.missing_frames") == after - before - 1
 }
 
-pub fn Crew.review_first_gap(self, verdict: Str) {
-  path = "{@path}/gaps/{@gaps().text_at("gaps.0.id")}/review"
-  expect @lead.put(path, json.object().put("verdict", verdict).finish()).status() == 200
+pub fn Crew.review(self, id: Str, verdict: Str) {
+  body = json.object().put("verdict", verdict).finish()
+  expect @lead.put("{@path}/gaps/{id}/review", body).status() == 200
 }
+
+pub fn Crew.review_first_gap(self, verdict: Str) { @review(@gaps().text_at("gaps.0.id"), verdict) }
 
 pub data SentEntry { label: Text, holder: Text, camera: Text? }
 data SentRoll is Json { cards: List<SentEntry> }
