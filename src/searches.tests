@@ -1,6 +1,6 @@
 // These tests follow a search as cards are listed and withdrawn.
 import server/scenarios { kill, start }
-import ./helpers { Crew, new_crew, pictures, with_server }
+import ./helpers { Crew, new_crew, picture, Picture, pictures, with_server }
 
 with scenarios
 
@@ -51,5 +51,60 @@ test "only the lead ends a search of a reset after a pause" {
 
     crew.review(id, "false_alarm")
     expect [a1, a2, a3].all(card => crew.is_safe(card))
+  })
+}
+
+// The counters on either side of a pause of 26 minutes.
+table Ends          | before: Int | after: Int {
+  rise              | 20          | 24
+  short_rollover    | 9_997       | 2
+  long_rollover     | 9_700       | 1
+  reset             | 20          | 11
+  pause             | 20          | 1
+  pause_with_frames | 20          | 3
+}
+
+// A card from the pause, which goes on from the frame before it, or starts again.
+type Few = Int where 0 <= it <= 11
+data Find { starts_again: Bool, skips_one: Bool, more_frames: Few, when: Few }
+type Finds = List<Find> where it.size <= 5
+
+fn Find.files(self, ends: Ends) -> List<Picture> {
+  first = (if @starts_again { 0 } else { ends.before }) + if @skips_one { 1 } else { 0 }
+  List.filled_by(@more_frames + 1, i => picture((first + i) % 9_999 + 1, 120 * (@when + 1) + 3 * i))
+}
+
+fn Crew.named_counters(self) -> List<Int> {
+  gaps = @gaps()
+  var named = List<Int>()
+  for span in 0..gaps.int_at("gaps.0.missing.size") {
+    path = "gaps.0.missing.{span}"
+    for counter in gaps.int_at("{path}.first")..=gaps.int_at("{path}.last") { named.push(counter) }
+  }
+
+  named
+}
+
+test "a search never ends by itself while a frame that it names is missing" (finds: Finds) {
+  with_server(() => {
+    for ends in Ends.all {
+      crew = new_crew(ends.name)
+      beside = [
+        crew.list_card("A1", [picture(ends.before, 0)]),
+        crew.list_card("A3", [picture(ends.after, 1_560)]),
+      ]
+
+      is_pause = crew.gaps().text_at("gaps.0.kind") == "reset_after_pause"
+      var missing = crew.named_counters()
+      id = crew.search()
+      for at, find in finds {
+        files = find.files(ends)
+        _ = crew.list_card("{at}", files)
+        missing.retain(counter => not files.any(file => file.counter == counter))
+        if is_pause or not missing.is_empty() {
+          expect crew.gaps("?open=true").contains(id) and beside.all(card => crew.waits(card))
+        }
+      }
+    }
   })
 }

@@ -32,6 +32,15 @@ pub fn Timeline.has(self, frame: Frame) -> Bool {
 
 // Whether the gap's ends are both still there, with nothing missing between them.
 pub fn Timeline.fills(self, gap: Gap) -> Bool {
+  claim if result { gap.kind != :reset_after_pause }
+  claim every counter: Int {
+    if result and counters.covers(gap.missing, counter) {
+      @position_of(gap.before) is some(from)
+        and @position_of(gap.after) is some(to)
+        and any at in from + 1..to { @frames[at].counter == counter }
+    }
+  }
+
   @position_of(gap.before) is some(from)
     and @position_of(gap.after) is some(to)
     and from < to
