@@ -6,9 +6,11 @@
 2. A picture that has been stored is never lost, or replaced by a different one of the same name.
 3. An ordinary counter rollover is never reported as a gap.
 4. Frames that a camera's counter skipped are reported, and the cards beside a suspected missing
-   card wait for the lead.
+   card wait for the lead. A reset is never taken for a late clock outside the limits below,
+   whatever later cards hold.
 5. A mirrored card doesn't count its frames twice, or make a gap.
 6. The cards that the lead is searching stay held until the lead says so, or the frames are found.
+   A search never ends by itself while a frame that it names is missing.
 7. Only a wedding's crew can see or change anything of it, and only its lead can review a gap,
    correct a label or change the roll.
 8. Two different pictures are never counted as one frame just because they share a counter, or are

@@ -30,7 +30,8 @@ pub fn Timeline.has(self, frame: Frame) -> Bool {
   @position_of(frame) is some(at) and frame.cards.all(card => @frames[at].cards.has(card))
 }
 
-// Whether the gap's ends are both still there, with nothing missing between them.
+// Whether the gap's ends are both still there, with all of its frames and no other gap between
+// them. Counters can't say how much was shot in a pause before a reset, so that's never filled.
 pub fn Timeline.fills(self, gap: Gap) -> Bool {
   claim if result { gap.kind != :reset_after_pause }
   claim every counter: Int {
@@ -41,10 +42,18 @@ pub fn Timeline.fills(self, gap: Gap) -> Bool {
     }
   }
 
-  @position_of(gap.before) is some(from)
-    and @position_of(gap.after) is some(to)
-    and from < to
-    and gaps.find(@frames[from..=to], @last).is_empty()
+  from = @position_of(gap.before) else return false
+  to = @position_of(gap.after) else return false
+  if gap.kind is :reset_after_pause or from >= to { return false }
+
+  found = Set.of(@frames[from + 1..to].map(frame => frame.counter))
+  for span in gap.missing {
+    for counter in span.first..=span.last {
+      if not found.has(counter) { return false }
+    }
+  }
+
+  gaps.find(@frames[from..=to], @last).is_empty()
 }
 
 // Returns the gap with its ends as they are now. They keep the cards that they had then, too.
