@@ -1,6 +1,6 @@
 // These tests follow a search as cards are listed and withdrawn.
 import server/scenarios { kill, start }
-import ./helpers { Crew, new_crew, picture, Picture, pictures, with_server }
+import ./helpers { Crew, from_camera, new_crew, picture, Picture, pictures, with_server }
 
 with scenarios
 
@@ -51,6 +51,64 @@ test "only the lead ends a search of a reset after a pause" {
 
     crew.review(id, "false_alarm")
     expect [a1, a2, a3].all(card => crew.is_safe(card))
+  })
+}
+
+// What a failing card leaves of them.
+fn emptied(files: [Picture]) -> List<Picture> {
+  files.map(file => Picture { ..file, contents: "" })
+}
+
+fn r5(first: Int, last: Int) -> List<Picture> { from_camera("R5", first, last) }
+
+test "a search goes on while one of its frames has only empty files, and holds their card" {
+  with_server(() => {
+    crew = new_crew()
+    (a1, a3) = (crew.store_card("A1", r5(1, 20)), crew.store_card("A3", r5(41, 60)))
+    id = crew.search()
+    held = [a1, a3, crew.store_card("A2", emptied(r5(21, 40)))]
+    crew.expect_only_outdated(id)
+    expect held.all(card => crew.waits(card))
+
+    m2 = crew.store_card("M2", r5(21, 39))
+    crew.expect_only_outdated(id)
+    expect held.all(card => crew.waits(card)) and crew.is_safe(m2)
+
+    m3 = crew.store_card("M3", r5(40, 40))
+    expect crew.gaps().int_at("gaps.size") == 0
+    expect held.all(card => crew.is_safe(card)) and crew.is_safe(m2) and crew.is_safe(m3)
+  })
+}
+
+test "empty files hold nothing back once the search is settled, or if there never was one" {
+  is_searched = each(true, false)
+  with_server(() => {
+    crew = new_crew()
+    (a1, a3) = (crew.store_card("A1", r5(1, 20)), crew.store_card("A3", r5(41, 60)))
+    id = if is_searched { some(crew.search()) } else { none }
+    a2 = crew.store_card("A2", emptied(r5(21, 40)))
+    if id is some(search) { crew.review(search, "lost") }
+    expect crew.gaps().int_at("gaps.size") == 0 and [a1, a2, a3].all(card => crew.is_safe(card))
+  })
+}
+
+test "a search holds just the cards with its own empty frames, even once an end is withdrawn" {
+  with_server(() => {
+    crew = new_crew()
+    a1 = crew.list_card("A1", r5(1, 20))
+    _ = crew.list_card("A3", r5(41, 60))
+    _ = crew.search()
+    failing = crew.list_card("A2", emptied(r5(21, 40)))
+    after_reset = pictures(1, 40, 300).map(file => Picture { ..file, camera: "R5" })
+    others = [
+      crew.store_card("A4", emptied(r5(61, 62))),
+      crew.store_card("A5", emptied(after_reset)),
+      crew.store_card("B1", emptied(from_camera("Z9", 21, 40))),
+    ]
+
+    expect crew.waits(failing) and others.all(card => crew.is_safe(card))
+    expect crew.lead.post("{a1}/withdraw", "").status() == 204
+    expect crew.waits(failing) and others.all(card => crew.is_safe(card))
   })
 }
 
