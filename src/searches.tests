@@ -122,14 +122,18 @@ table Ends          | before: Int | after: Int {
   pause_with_frames | 20          | 3
 }
 
-// A card from the pause, which goes on from the frame before it, or starts again.
+// A card from the pause, which goes on from the frame before it, or starts again. Its first `empty`
+// files have length 0.
 type Few = Int where 0 <= it <= 11
-data Find { starts_again: Bool, skips_one: Bool, more_frames: Few, when: Few }
+data Find { starts_again: Bool, skips_one: Bool, more_frames: Few, when: Few, empty: Few }
 type Finds = List<Find> where it.size <= 5
 
 fn Find.files(self, ends: Ends) -> List<Picture> {
   first = (if @starts_again { 0 } else { ends.before }) + if @skips_one { 1 } else { 0 }
-  List.filled_by(@more_frames + 1, i => picture((first + i) % 9_999 + 1, 120 * (@when + 1) + 3 * i))
+  List.filled_by(@more_frames + 1, i => {
+    file = picture((first + i) % 9_999 + 1, 120 * (@when + 1) + 3 * i)
+    if i < @empty { Picture { ..file, contents: "" } } else { file }
+  })
 }
 
 fn Crew.named_counters(self) -> List<Int> {
@@ -143,7 +147,9 @@ fn Crew.named_counters(self) -> List<Int> {
   named
 }
 
-test "a search never ends by itself while a frame that it names is missing" (finds: Finds) {
+test "a search never ends by itself while a frame that it names is missing or empty" (
+  finds: Finds,
+) {
   with_server(() => {
     for ends in Ends.all {
       crew = new_crew(ends.name)
@@ -153,14 +159,24 @@ test "a search never ends by itself while a frame that it names is missing" (fin
       ]
 
       is_pause = crew.gaps().text_at("gaps.0.kind") == "reset_after_pause"
-      var missing = crew.named_counters()
+      named = crew.named_counters()
       id = crew.search()
+      var listed = List<(Text, Picture)>()
       for at, find in finds {
         files = find.files(ends)
-        _ = crew.list_card("{at}", files)
-        missing.retain(counter => not files.any(file => file.counter == counter))
-        if is_pause or not missing.is_empty() {
+        path = crew.list_card("{at}", files)
+        for file in files { listed.push((path, file)) }
+
+        real = listed.map(one => copy one.1).filter(file => file.contents != "")
+        failing = listed.filter(((_, file)) => {
+          (is_pause or named.has(file.counter))
+            and not real.any(other => other.counter == file.counter and other.second == file.second)
+        })
+
+        is_missing = named.any(counter => not real.any(file => file.counter == counter))
+        if is_pause or is_missing or not failing.is_empty() {
           expect crew.gaps("?open=true").contains(id) and beside.all(card => crew.waits(card))
+          expect Set.of(failing.map(one => copy one.0)).all(card => crew.waits(card))
         }
       }
     }
