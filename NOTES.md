@@ -10,7 +10,7 @@
    whatever later cards hold.
 5. A mirrored card doesn't count its frames twice, or make a gap.
 6. The cards that the lead is searching stay held until the lead says so, or the frames are found.
-   A search never ends by itself while a frame that it names is missing.
+   A search never ends by itself while a frame that it names is missing, or has only empty files.
 7. Only a wedding's crew can see or change anything of it, and only its lead can review a gap,
    correct a label or change the roll.
 8. Two different pictures are never counted as one frame just because they share a counter, or are
@@ -43,6 +43,8 @@
 - A search follows its cards through corrections, even once it's outdated. It keeps the old label
   too if a withdrawn card has that, unless all of that frame's cards still have the frame, since the
   withdrawn card may be listed again.
+- A search's frames are those between its ends, by their order or their times, that have a counter
+  it names. For a `reset_after_pause` they may have any counter.
 - Camera names ignore ASCII case and outer spaces, and are shown in capitals. A listing is refused
   if one has a control character, such as NUL, or has `.` or `..` as a part between `/`, `\` or `;`.
 - The roll's labels and cameras have the same limits as a listing's, and match in the same ways.

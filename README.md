@@ -125,7 +125,10 @@ folder, so the gap is reported. Once you know that the card was put back, settle
 `false_alarm`.
 
 A failing card leaves empty files. Those are matched to a mirror's only by their counter and a time
-within two seconds, so a mirror with other times may then show a false gap.
+within two seconds, so a mirror with other times may then show a false gap. To a search, a frame
+that has only empty files hasn't been found, and each card that lists one of those waits. Where
+nobody is searching, they count as pictures, so **a card of empty files can close a gap and be called
+safe,** though its pictures might be recovered.
 
 ## The roll
 The roll catches any card that the lead entered and nobody has listed, whatever the counters show.

@@ -103,6 +103,7 @@ pub fn held_labels(findings: [Finding]) -> Set<Text> {
     if needs_lead {
       held.extend(finding.gap.before.cards)
       held.extend(finding.gap.after.cards)
+      held.extend(finding.also_held)
     }
   }
 
@@ -112,5 +113,6 @@ pub fn held_labels(findings: [Finding]) -> Set<Text> {
 spec fn holds_back(finding: Finding, label: Text) -> Bool {
   is_beside = finding.gap.before.cards.has(label) or finding.gap.after.cards.has(label)
   is_unreviewed_card = finding.review is none and finding.gap.kind != :deletions
-  is_beside and (is_unreviewed_card or finding.review?.verdict == :searching)
+  (is_beside or finding.also_held.has(label))
+    and (is_unreviewed_card or finding.review?.verdict == :searching)
 }

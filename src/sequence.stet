@@ -55,6 +55,26 @@ pub fn reconstruct(take sightings: List<Sighting>, last: LastCounter) -> List<Fr
   ordered
 }
 
+// Returns the frames for which there are only empty files, such as a failing card leaves.
+pub fn empty_frames(sightings: [Sighting]) -> List<Frame> {
+  suspects = Set.of(sightings.filter(file => file.length == 0).map(file => file.counter))
+  files_by_frame(sightings.filter(file => suspects.has(file.counter)))
+    .filter(files => files.all(file => file.length == 0))
+    .map(files => Frame {
+      counter: files[0].counter,
+      captured_at: files[0].captured_at,
+      cards: Set.of(files.map(file => copy file.card)).keys(),
+    })
+}
+
+// Returns each frame's files, with the earliest first.
+fn files_by_frame(take files: List<Sighting>) -> List<List<Sighting>> {
+  files.sort_by(file => (file.counter, file.captured_at))
+  var found = Map<Size, List<Sighting>>()
+  for at, first in first_files(files) { found.get_or_insert(first, []).push(files[at]) }
+  found.values()
+}
+
 proof fn order_is_ignored(
   frames: [Frame],
   files: [Sighting],

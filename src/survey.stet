@@ -11,7 +11,12 @@ import ./state { Card, ListedFile, Review, Shot, State }
 import ./timeline { Timeline }
 
 // Its frames name their cards by label, and there's at least one frame.
-pub data Camera { name: Text, last_counter: LastCounter, frames: List<Frame> }
+pub data Camera {
+  name: Text,
+  last_counter: LastCounter,
+  frames: List<Frame>,
+  empty_frames: List<Frame>,
+}
 
 // In the order of their names.
 pub fn cameras(state: State, viewer: Viewer) -> List<Camera> {
@@ -28,8 +33,16 @@ pub fn camera(state: State, viewer: Viewer, name: Str) -> Camera? {
   reconstruct(state, viewer, name, try sightings_by_camera(state, viewer).swap_remove(name))
 }
 
-// An outdated finding is a search whose gap has changed since the lead began it.
-pub data Finding { id: Text, camera: Text, gap: Gap, review: Review?, is_outdated: Bool = false }
+// An outdated finding is a search whose gap has changed since the lead began it. `also_held` has
+// the labels that a search holds besides those at its gap's ends.
+pub data Finding {
+  id: Text,
+  camera: Text,
+  gap: Gap,
+  review: Review?,
+  is_outdated: Bool = false,
+  also_held: List<Text> = [],
+}
 
 pub fn Finding.is_open(self) -> Bool { @review?.verdict is none | some(:searching) }
 
@@ -57,7 +70,12 @@ pub fn findings(state: State, viewer: Viewer) -> List<Finding> {
       } else if stray.is_open() and not now.fills(stray.gap) {
         subject = stray.review?.subject else panic("a stray review has a subject")
         relabeled = corrections.relabeled(state, viewer, subject, now)
-        found.push(Finding { ..stray, gap: now.with_current_ends(relabeled), is_outdated: true })
+        found.push(Finding {
+          ..stray,
+          gap: now.with_current_ends(relabeled),
+          is_outdated: true,
+          also_held: now.failing_cards(stray.gap).keys(),
+        })
       }
     }
   }
@@ -88,10 +106,10 @@ fn stray_reviews(
 fn timeline_of(all_cameras: [Camera], name: Str) -> Timeline {
   if all_cameras.get(all_cameras.partition_point(one => one.name < name)) is some(found)
       and found.name == name {
-    return Timeline(found.frames, found.last_counter)
+    return Timeline(found.frames, found.empty_frames, found.last_counter)
   }
 
-  Timeline([], 9_999)
+  Timeline([], [], 9_999)
 }
 
 // An id is a hash of what the lead was shown, so a gap that changes needs a new review. Saved
@@ -107,7 +125,8 @@ fn reconstruct(state: State, viewer: Viewer, name: Str, take sightings: List<Sig
   declared = state.last_counters.get(viewer.key(name)).map(row => viewer.open(row))
   highest = sightings.map(sighting => sighting.counter).max() else panic("a camera has a file")
   last_counter = counters.last_counter(highest, declared)
-  Camera { name, last_counter, frames: sequence.reconstruct(sightings, last_counter) }
+  empty_frames = sequence.empty_frames(sightings)
+  Camera { name, last_counter, frames: sequence.reconstruct(sightings, last_counter), empty_frames }
 }
 
 fn sightings_by_camera(state: State, viewer: Viewer) -> Map<Text, List<Sighting>> {

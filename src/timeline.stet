@@ -3,13 +3,19 @@ import ./counters { Counter, LastCounter }
 import ./gaps { Gap }
 import ./sequence { Frame, time_tolerance }
 
-// A camera's frames in order. `positions` finds them by their counter and their second.
-pub type Timeline { frames: [Frame], last: LastCounter, positions: Map<(Counter, Int), Size> }
+// A camera's frames in order. `positions` finds them by their counter and their second, and `empty`
+// has those for which there are only empty files.
+pub type Timeline {
+  frames: [Frame],
+  empty: [Frame],
+  last: LastCounter,
+  positions: Map<(Counter, Int), Size>,
+}
 
-pub fn Timeline.new(frames: [Frame], last: LastCounter) -> Timeline {
+pub fn Timeline.new(frames: [Frame], empty: [Frame], last: LastCounter) -> Timeline {
   var positions = Map<(Counter, Int), Size>()
   for at, frame in frames { positions[(frame.counter, second_of(frame))] = at }
-  Timeline { frames, last, positions }
+  Timeline { frames, empty, last, positions }
 }
 
 fn second_of(frame: Frame) -> Int { frame.captured_at.ms().floor_div(1_000) }
@@ -53,7 +59,32 @@ pub fn Timeline.fills(self, gap: Gap) -> Bool {
     }
   }
 
-  gaps.find(@frames[from..=to], @last).is_empty()
+  @failing_cards(gap).is_empty() and gaps.find(@frames[from..=to], @last).is_empty()
+}
+
+// Returns the cards that list one of the gap's frames for which there are only empty files.
+pub fn Timeline.failing_cards(self, gap: Gap) -> Set<Text> {
+  var cards = Set<Text>()
+  for frame in @empty {
+    if @is_from(gap, frame) { cards.extend(frame.cards) }
+  }
+
+  cards
+}
+
+// Whether the frame is one of those that the gap lacked, and doesn't just share its counter.
+fn Timeline.is_from(self, gap: Gap, frame: Frame) -> Bool {
+  is_named = gap.missing.any(span => span.first <= frame.counter <= span.last)
+  if not is_named and gap.kind is not :reset_after_pause { return false }
+
+  (began, ended) = (gap.before.captured_at, gap.after.captured_at)
+  if began - time_tolerance <= frame.captured_at <= ended + time_tolerance { return true }
+  match (@position_of(gap.before), @position_of(frame), @position_of(gap.after)) {
+    (some(from), some(at), some(to)) => from < at < to
+
+    // If the clock was set back in the gap, its frames may have any time.
+    else => ended < began
+  }
 }
 
 // Returns the gap with its ends as they are now. They keep the cards that they had then, too.

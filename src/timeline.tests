@@ -6,7 +6,7 @@ fn gap_of_two() -> Gap {
   gaps.find([frame(1, 500), frame(4, 9_000)], 9_999).first() else panic("two frames are missing")
 }
 
-fn is_filled_by(frames: [Frame]) -> Bool { Timeline(frames, 9_999).fills(gap_of_two()) }
+fn is_filled_by(frames: [Frame]) -> Bool { Timeline(frames, [], 9_999).fills(gap_of_two()) }
 
 test "a gap is filled once every frame between its ends is there" {
   frames = [frame(1, 500), frame(2, 3_000), frame(3, 6_000), frame(4, 9_000)]
@@ -27,7 +27,14 @@ test "ends that have changed places don't fill a gap" {
 }
 
 test "an end gains the cards that have it now, and one that's gone stays as it was" {
-  gap = Timeline([frame(1, 0, "b")], 9_999).with_current_ends(gap_of_two())
+  gap = Timeline([frame(1, 0, "b")], [], 9_999).with_current_ends(gap_of_two())
   expect gap.before == Frame { ..frame(1, 0), cards: ["a", "b"] }
   expect gap.after == gap_of_two().after
+}
+
+test "an empty frame is from a gap in which the clock was set back, whatever its time" {
+  (before, empty, after) = (frame(1, 60_000), frame(2, 63_000, "b"), frame(3, 0))
+  gap = gaps.find([before, after], 9_999).first() else panic("a frame is missing")
+  frames: List<Frame> = each([before, empty, after], [empty, after])
+  expect Timeline(frames, [empty], 9_999).failing_cards(gap) == Set.of(["b"])
 }
