@@ -112,6 +112,34 @@ test "a search holds just the cards with its own empty frames, even once an end 
   })
 }
 
+fn Crew.withdraw(self, card: Str) { expect @lead.post("{card}/withdraw", "").status() == 204 }
+
+// Frames 10 to 12 are missing. `kind` tells a RAW file from its JPEG.
+fn with_hole(camera: Str, kind: Str) -> List<Picture> {
+  (r5(1, 9) + r5(13, 20)).map(file => Picture { ..file, camera, contents: kind + file.contents })
+}
+
+test "a search holds a mirrored card that's listed again" {
+  (first_camera, files_again) = each(("R6", 17), ("R5", 8))
+  with_server(() => {
+    crew = new_crew()
+    first = crew.store_card("A1", with_hole(first_camera, "RAW"))
+    m1 = crew.store_card("M1", with_hole(first_camera, "JPEG"))
+    id = crew.search()
+    crew.withdraw(first)
+    a1 = crew.store_card("A1", with_hole("R5", "RAW")[..files_again])
+    for _ in 0..2 {
+      expect crew.waits(a1) and crew.waits(m1)
+      expect crew.gaps().contains(`"cards":["A1","M1"]`) and not crew.gaps().contains("true")
+      kill()
+      start([])
+    }
+
+    crew.review(id, "deleted")
+    expect crew.is_safe(a1) and crew.is_safe(m1)
+  })
+}
+
 // The counters on either side of a pause of 26 minutes.
 table Ends          | before: Int | after: Int {
   rise              | 20          | 24
