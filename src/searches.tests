@@ -1,4 +1,5 @@
 // These tests follow a search as cards are listed and withdrawn.
+import tasks
 import server/scenarios { kill, start }
 import ./helpers { Crew, from_camera, new_crew, picture, Picture, pictures, with_server }
 
@@ -208,5 +209,106 @@ test "a search never ends by itself while a frame that it names is missing or em
         }
       }
     }
+  })
+}
+
+// The search begins with the first two. The last is from another camera.
+type RealCard = raw | mirror | late_mirror | other_zone | failing | unrelated
+
+// How a card is read. Without its last files, it has no frame that the search is about.
+type Reading = whole | without_last_files | under_wrong_camera
+
+fn RealCard.files(self, reading: Reading) -> List<Picture> {
+  ends = r5(8, 9) + r5(13, 13)
+  files = match self {
+    :raw => ends.map(file => Picture { ..file, contents: "RAW {file.contents}" })
+    :mirror | :late_mirror => ends
+    :other_zone => ends.map(file => Picture { ..file, second: file.second + 3_600 })
+    :failing => r5(8, 8) + emptied(r5(10, 10))
+    :unrelated => from_camera("Z9", 8, 13)
+  }
+
+  match reading {
+    :whole => files
+    :without_last_files => copy files[..1]
+    :under_wrong_camera => files.map(file => Picture { ..file, camera: @name })
+  }
+}
+
+// Listing a card withdraws its last listing first.
+type Step = list(RealCard, Reading) | withdraw(RealCard) | correct(RealCard) | search_again
+type Steps = List<Step> where it.size <= 14
+
+test "a search holds each card that it has ever held, and no other" (steps: Steps) {
+  with_server(() => {
+    crew = new_crew()
+    var labels = Map.of(RealCard.all, card => (card, "card {card.name}"))
+    var paths = Map<RealCard, Text>(), held = Set.of([RealCard.raw, :mirror])
+    for card in held {
+      paths[card] = crew.list_card(labels[card], card.files(:whole))
+    }
+
+    id = crew.search()
+
+    for at, step in steps {
+      match step {
+        :list(card, reading) => {
+          if paths.get(card) is some(path) { crew.withdraw(path) }
+          paths[card] = crew.list_card(labels[card], card.files(reading))
+          if reading is :whole and card is not :unrelated { held.add(card) }
+        }
+        :withdraw(card) => crew.withdraw(paths.swap_remove(card) else continue)
+        :correct(card) => if paths.get(card) is some(path) {
+          labels[card] = "label {at}"
+          expect crew.correct(path, labels[card]).status() == 204
+        }
+        :search_again => crew.review(id, "searching")
+      }
+
+      // With no original to go by, a card from another time zone makes gaps of its own.
+      for card, path in paths {
+        if held.has(card) {
+          expect crew.waits(path)
+        } else if not paths.has(:other_zone) {
+          expect not crew.waits(path)
+        }
+      }
+    }
+  })
+}
+
+test "a search isn't taken from a withdrawn card by a mirror that borrows its label" {
+  with_server(() => {
+    crew = new_crew()
+    first = crew.list_card("A1", with_hole("R5", "RAW"))
+    _ = crew.search()
+    crew.withdraw(first)
+    expect crew.correct(crew.list_card("A1", with_hole("R5", "JPEG")), "M1").status() == 204
+    expect crew.waits(crew.list_card("A1", with_hole("R5", "RAW")[..8]))
+  })
+}
+
+test "a search doesn't hold the label of a card that was withdrawn before it began" {
+  with_server(() => {
+    crew = new_crew()
+    crew.withdraw(crew.list_card("A1", with_hole("R5", "RAW")))
+    again = crew.list_card("A1", with_hole("R5", "RAW"))
+    _ = crew.search()
+    expect crew.correct(again, "A2").status() == 204 and crew.waits(again)
+    expect crew.is_safe(crew.store_card("A1", from_camera("Z9", 1, 5)))
+  })
+}
+
+test "a search that races a withdrawal holds the card when it's listed again" {
+  with_server(() => {
+    crew = new_crew()
+    first = crew.list_card("A1", with_hole("R5", "RAW"))
+    _ = crew.list_card("M1", with_hole("R5", "JPEG"))
+    id = crew.search()
+    _ = simulate(only: [], () => tasks.map_index(2, i => {
+      if i == 0 { crew.review(id, "searching") } else { crew.withdraw(first) }
+    }))
+
+    expect crew.waits(crew.list_card("A1", with_hole("R5", "RAW")[..8]))
   })
 }
