@@ -10,7 +10,8 @@
    whatever later cards hold.
 5. A mirrored card doesn't count its frames twice, or make a gap.
 6. The cards that the lead is searching stay held until the lead says so, or the frames are found.
-   A search never ends by itself while a frame that it names is missing, or has only empty files.
+   A search never ends by itself while a frame that it names is missing, or has only empty files. It
+   holds its cards even once they're withdrawn and listed again under the same label.
 7. Only a wedding's crew can see or change anything of it, and only its lead can review a gap,
    correct a label or change the roll.
 8. Two different pictures are never counted as one frame just because they share a counter, or are
@@ -40,9 +41,12 @@
   name cards by their present labels.
 - A correction counts on the roll as a listing under the new label. It ends any verdict on that
   label for good, and doesn't bring back one on the old label.
-- A search follows its cards through corrections, even once it's outdated. It keeps the old label
-  too if a withdrawn card has that, unless all of that frame's cards still have the frame, since the
-  withdrawn card may be listed again.
+- A search holds each card that has had one of its ends since it began, or an empty file for one of
+  its frames that's still not found. Its gap only names those that had an end when it was last
+  reviewed, or have one now. Marking it `searching` again doesn't begin it anew.
+- A search follows its cards through corrections. It holds the old label too if one of its cards was
+  withdrawn under that, since that card may be listed again. Its gap names the old label if any
+  withdrawn card has it, unless all of that frame's cards still have the frame.
 - A search's frames are those between its ends, by their order or their times, that have a counter
   it names. For a `reset_after_pause` they may have any counter.
 - Camera names ignore ASCII case and outer spaces, and are shown in capitals. A listing is refused

@@ -24,14 +24,25 @@ pub fn record(edit state: State, viewer: Viewer, old_label: Name, new_label: Nam
 
 // Returns the subject's gap, with the labels that its cards have now.
 pub fn relabeled(state: State, viewer: Viewer, subject: Subject, now: Timeline) -> Gap {
-  later = state.corrections.all()
-    .under(viewer.wedding())
-    .from((viewer.wedding(), subject.corrections_seen))
-    .values()
-    .map(row => copy viewer.open(row))
-
+  later = since(state, viewer, subject.corrections_seen)
   gap = subject.gap
   Gap { ..gap, before: relabel(gap.before, later, now), after: relabel(gap.after, later, now) }
+}
+
+// Returns a withdrawn card's label, and those that it may have been given since it was listed
+// again.
+pub fn after_withdrawal(state: State, viewer: Viewer, label: Text) -> List<Text> {
+  made = since(state, viewer, 0)
+  first = made.find_where(one => one.is_shared and one.old_label == label) else made.size
+  follow([label], made[first..], keeps_shared: true)
+}
+
+fn since(state: State, viewer: Viewer, seen: Int) -> List<Correction> {
+  state.corrections.all()
+    .under(viewer.wedding())
+    .from((viewer.wedding(), seen))
+    .values()
+    .map(row => copy viewer.open(row))
 }
 
 fn relabel(end: Frame, later: [Correction], now: Timeline) -> Frame {

@@ -98,7 +98,15 @@ fn review(
 
   database.write(request, caller, (state, tx) => {
     viewer = access.writer_for(state, tx, wedding, :manage)
-    saved = Review { verdict: new.verdict, note: new.note, reviewed_at: tx.now, subject }
+    earlier = state.reviews.get(viewer.key(gap))
+    saved = Review {
+      verdict: new.verdict,
+      note: new.note,
+      reviewed_at: tx.now,
+      subject,
+      searched_since: if earlier is some(row) { viewer.open(row).search_began_at() } else { none },
+    }
+
     state.reviews.put(viewer.key(gap), Private(wedding, saved))
     http.json_of(200, review_view(saved))
   })

@@ -68,7 +68,7 @@ pub fn empty_frames(sightings: [Sighting]) -> List<Frame> {
 }
 
 // Returns each frame's files, with the earliest first.
-fn files_by_frame(take files: List<Sighting>) -> List<List<Sighting>> {
+pub fn files_by_frame(take files: List<Sighting>) -> List<List<Sighting>> {
   files.sort_by(file => (file.counter, file.captured_at))
   var found = Map<Size, List<Sighting>>()
   for at, first in first_files(files) { found.get_or_insert(first, []).push(files[at]) }

@@ -7,6 +7,7 @@ import server/saved_state { Tx }
 import server/store
 import ./counters { Counter, LastCounter }
 import ./gaps { Gap }
+import ./sequence { Sighting }
 
 pub type Name = Text where not it.is_blank() and it.size <= 200, "must be 1 to 200 bytes of text"
 
@@ -39,6 +40,16 @@ pub data Shot { camera: Text, captured_at: Moment, counter: Counter }
 // A file that isn't a picture, such as a camera's catalog, has no shot.
 pub data ListedFile { name: FileName, length: Length, sha256: Checksum, shot: Shot? }
 
+pub fn ListedFile.sighting(self, shot: Shot, card: Str) -> Sighting {
+  Sighting {
+    card,
+    counter: shot.counter,
+    captured_at: shot.captured_at,
+    length: @length,
+    sha256: @sha256,
+  }
+}
+
 // Every upload reads its card, so `files` is shared and not copied.
 pub data Card { label: Name, listed_by: Text, listed_at: Moment, files: Frozen<List<ListedFile>> }
 
@@ -52,7 +63,20 @@ pub type Note = Text where it.size <= 2_000
 // The gap as the lead saw it, with the labels that its cards had after that many corrections.
 // Reviews from the first releases don't have one.
 pub data Subject { camera: Text, gap: Gap, corrections_seen: Int = 0 }
-pub data Review { verdict: Verdict, note: Note, reviewed_at: Moment, subject: Subject? = none }
+
+// `searched_since` is only there if this took the place of a search that was still open.
+pub data Review {
+  verdict: Verdict,
+  note: Note,
+  reviewed_at: Moment,
+  subject: Subject? = none,
+  searched_since: Moment? = none,
+}
+
+// Returns none unless it's a search.
+pub fn Review.search_began_at(self) -> Moment? {
+  if @verdict is :searching { @searched_since else @reviewed_at } else { none }
+}
 
 // Why the lead has stopped waiting for a card. `id` comes from `tx.new_id`, as a card's does, so it
 // shows which cards were listed later, even if the clock has been set back.

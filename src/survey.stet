@@ -6,6 +6,7 @@ import ./access { Viewer }
 import ./corrections
 import ./counters { Counter, LastCounter }
 import ./gaps { Gap }
+import ./searches { FrameFiles }
 import ./sequence { Frame, Sighting }
 import ./state { Card, ListedFile, Review, Shot, State }
 import ./timeline { Timeline }
@@ -34,7 +35,7 @@ pub fn camera(state: State, viewer: Viewer, name: Str) -> Camera? {
 }
 
 // An outdated finding is a search whose gap has changed since the lead began it. `also_held` has
-// the labels that a search holds besides those at its gap's ends.
+// the labels that a search holds, whether or not its gap's ends name them.
 pub data Finding {
   id: Text,
   camera: Text,
@@ -59,32 +60,60 @@ pub fn findings(state: State, viewer: Viewer) -> List<Finding> {
     }
   }
 
-  for name, strays in stray_reviews(state, viewer, positions) {
+  saved_by_camera = reviews_to_follow(state, viewer, positions)
+  var searched = List<Gap>()
+  for _, all_saved in saved_by_camera {
+    for saved in all_saved {
+      if saved.is_open() { searched.push(saved.gap) }
+    }
+  }
+
+  frames_of_note = searches.frames_of_note(state, viewer, searched)
+  for name, all_saved in saved_by_camera {
     now = timeline_of(all_cameras, name)
-    for stray in strays {
-      gap = now.with_current_ends(stray.gap)
-      if positions.get(gap_id(name, gap)) is some(at) and found[at].review is none {
+    for saved in all_saved {
+      at = if positions.get(saved.id) is some(same) {
+        same
+      } else if positions.get(gap_id(name, now.with_current_ends(saved.gap))) is some(moved)
+          and found[moved].review is none {
         // It's the same gap, and only the times of its ends have moved.
-        found[at].id = stray.id
-        found[at].review = stray.review
-      } else if stray.is_open() and not now.fills(stray.gap) {
-        subject = stray.review?.subject else panic("a stray review has a subject")
-        relabeled = corrections.relabeled(state, viewer, subject, now)
-        found.push(Finding {
-          ..stray,
-          gap: now.with_current_ends(relabeled),
-          is_outdated: true,
-          also_held: now.failing_cards(stray.gap).keys(),
-        })
+        found[moved].id = saved.id
+        found[moved].review = saved.review
+        moved
+      } else if saved.is_open() and not now.fills(saved.gap) {
+        found.push(Finding { ..saved, is_outdated: true })
+        found.size - 1
+      } else {
+        continue
       }
+
+      found[at].add_searched_cards(state, viewer, frames_of_note.get(name) else [], now)
     }
   }
 
   found
 }
 
-// Returns the reviews whose ids aren't `current`, by camera, each with its gap as the lead saw it.
-fn stray_reviews(
+// A search keeps every card that it has held, whether or not its gap has changed.
+fn Finding.add_searched_cards(
+  edit self,
+  state: State,
+  viewer: Viewer,
+  frames: [FrameFiles],
+  now: Timeline,
+) {
+  began_at = @review?.search_began_at() else return
+  subject = @review?.subject else panic("a review that's followed has a subject")
+  relabeled = corrections.relabeled(state, viewer, subject, now)
+  before = Frame { ..@gap.before, cards: relabeled.before.cards }
+  after = Frame { ..@gap.after, cards: relabeled.after.cards }
+  @gap = now.with_current_ends(Gap { ..relabeled, before, after })
+  @also_held = searches.held_labels(state, viewer, subject.gap, began_at, frames, now)
+}
+
+// Returns the searches, and the other reviews whose ids aren't `current`. They're by camera, each
+// with its gap as the lead saw it.
+fn reviews_to_follow(
   state: State,
   viewer: Viewer,
   current: Map<Text, Size>,
@@ -92,8 +121,8 @@ fn stray_reviews(
   var found = Map<Text, List<Finding>>()
   for row in state.reviews.all().under(viewer.wedding()) {
     (id, stored) = (row.key().1, row.value())
-    if current.has(id) { continue }
     review = viewer.open(stored)
+    if current.has(id) and review.verdict is not :searching { continue }
     subject = review.subject else continue
     finding = Finding { id, camera: subject.camera, gap: subject.gap, review }
     found.get_or_insert(subject.camera, []).push(finding)
@@ -132,13 +161,7 @@ fn reconstruct(state: State, viewer: Viewer, name: Str, take sightings: List<Sig
 fn sightings_by_camera(state: State, viewer: Viewer) -> Map<Text, List<Sighting>> {
   var found = Map<Text, List<Sighting>>()
   each_shot(state, viewer, (card, file, shot) => {
-    found.get_or_insert(shot.camera, []).push(Sighting {
-      card: card.label,
-      counter: shot.counter,
-      captured_at: shot.captured_at,
-      length: file.length,
-      sha256: file.sha256,
-    })
+    found.get_or_insert(shot.camera, []).push(file.sighting(shot, card.label))
   })
 
   found

@@ -4,10 +4,10 @@ import ./gaps { Gap }
 import ./sequence { Frame, time_tolerance }
 
 // A camera's frames in order. `positions` finds them by their counter and their second, and `empty`
-// has those for which there are only empty files.
+// has the positions of those for which there are only empty files.
 pub type Timeline {
   frames: [Frame],
-  empty: [Frame],
+  empty: Set<Size>,
   last: LastCounter,
   positions: Map<(Counter, Int), Size>,
 }
@@ -15,7 +15,8 @@ pub type Timeline {
 pub fn Timeline.new(frames: [Frame], empty: [Frame], last: LastCounter) -> Timeline {
   var positions = Map<(Counter, Int), Size>()
   for at, frame in frames { positions[(frame.counter, second_of(frame))] = at }
-  Timeline { frames, empty, last, positions }
+  empty_at = Set.of(empty.map(frame => positions[(frame.counter, second_of(frame))]))
+  Timeline { frames, empty: empty_at, last, positions }
 }
 
 fn second_of(frame: Frame) -> Int { frame.captured_at.ms().floor_div(1_000) }
@@ -65,11 +66,16 @@ pub fn Timeline.fills(self, gap: Gap) -> Bool {
 // Returns the cards that list one of the gap's frames for which there are only empty files.
 pub fn Timeline.failing_cards(self, gap: Gap) -> Set<Text> {
   var cards = Set<Text>()
-  for frame in @empty {
-    if @is_from(gap, frame) { cards.extend(frame.cards) }
+  for at in @empty {
+    if @is_from(gap, @frames[at]) { cards.extend(@frames[at].cards) }
   }
 
   cards
+}
+
+// Whether the frame is from the gap, and is still missing or has only empty files.
+pub fn Timeline.lacks(self, gap: Gap, frame: Frame) -> Bool {
+  @is_from(gap, frame) and @empty.has(@position_of(frame) else return true)
 }
 
 // Whether the frame is one of those that the gap lacked, and doesn't just share its counter.
