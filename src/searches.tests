@@ -141,6 +141,39 @@ test "a search holds a mirrored card that's listed again" {
   })
 }
 
+test "a search holds a card that's listed again with its label typed differently" {
+  label = each("a1", "A1 ")
+  with_server(() => {
+    crew = new_crew()
+    (first, a3) = (crew.store_card("A1", r5(1, 20)), crew.store_card("A3", r5(26, 40)))
+    id = crew.search()
+    crew.withdraw(first)
+    again = crew.store_card(label, r5(1, 19))
+    expect crew.waits(again) and crew.waits(a3)
+
+    expect crew.correct(again, "A9").status() == 204 and crew.waits(again)
+    b1 = crew.store_card("B1", from_camera("Z9", 1, 5))
+    expect crew.is_safe(b1)
+
+    crew.review(id, "deleted")
+    expect [again, a3, b1].all(card => crew.is_safe(card))
+  })
+}
+
+test "a search holds a card that's listed again in another case, and under another camera" {
+  with_server(() => {
+    crew = new_crew()
+    first = crew.store_card("A1", with_hole("R6", "RAW"))
+    id = crew.search()
+    crew.withdraw(first)
+    again = crew.store_card("a1", with_hole("R5", "RAW"))
+    expect crew.waits(again)
+
+    crew.review(id, "deleted")
+    expect crew.is_safe(again)
+  })
+}
+
 // The counters on either side of a pause of 26 minutes.
 table Ends          | before: Int | after: Int {
   rise              | 20          | 24
