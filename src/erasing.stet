@@ -1,5 +1,6 @@
 // Decides whether a card is safe to erase.
 import json { Json }
+import unicode
 import ./access { Viewer }
 import ./roll_call { Hold }
 import ./state { Card, ListedFile, State }
@@ -47,8 +48,10 @@ pub fn report(
 
   spec is_all_stored = every listed in card.files { is_stored(state, viewer, listed) }
   spec is_current = state.withdrawals.row(viewer.key(id)) is none
-  spec is_safe_without_roll = is_all_stored and is_current and not held.has(card.label)
+  spec is_held = held.has(unicode.name_key(card.label))
+  spec is_safe_without_roll = is_all_stored and is_current and not is_held
   claim result.id == id and result.label == card.label
+  claim result.waiting_for_lead == (is_current and is_held)
   claim if result.safe_to_erase { is_all_stored }
   claim result.safe_to_erase == (is_safe_without_roll and result.waiting_for_cards == 0)
   claim result.waiting_for_cards
@@ -90,7 +93,7 @@ fn count_unstored(state: State, viewer: Viewer, files: [ListedFile]) -> Size {
 // card beside their gap, in a folder that its listing skipped, or deleted but still recoverable.
 pub fn held_labels(findings: [Finding]) -> Set<Text> {
   claim every label: Text {
-    result.has(label) == any finding in findings { holds_back(finding, label) }
+    result.has(unicode.name_key(label)) == any finding in findings { holds_back(finding, label) }
   }
 
   var held = Set<Text>()
@@ -111,8 +114,15 @@ pub fn held_labels(findings: [Finding]) -> Set<Text> {
 }
 
 spec fn holds_back(finding: Finding, label: Text) -> Bool {
-  is_beside = finding.gap.before.cards.has(label) or finding.gap.after.cards.has(label)
+  is_named = is_among(label, finding.gap.before.cards)
+    or is_among(label, finding.gap.after.cards)
+    or is_among(label, finding.also_held)
+
   is_unreviewed_card = finding.review is none and finding.gap.kind != :deletions
-  (is_beside or finding.also_held.has(label))
-    and (is_unreviewed_card or finding.review?.verdict == :searching)
+  is_named and (is_unreviewed_card or finding.review?.verdict == :searching)
+}
+
+// Labels ignore case and outer spaces.
+spec fn is_among(label: Text, labels: [Text]) -> Bool {
+  any other in labels { unicode.name_key(other) == unicode.name_key(label) }
 }

@@ -1,5 +1,6 @@
 // These tests follow a search as cards are listed and withdrawn.
 import tasks
+import unicode
 import server/scenarios { kill, start }
 import ./helpers { Crew, from_camera, new_crew, picture, Picture, pictures, with_server }
 
@@ -268,14 +269,30 @@ fn RealCard.files(self, reading: Reading) -> List<Picture> {
   }
 }
 
+type Spelling = lower | upper | padded
+
+fn Spelling.of(self, label: Str) -> Text {
+  match self {
+    :lower => label
+    :upper => unicode.upper(label)
+    :padded => " {label} "
+  }
+}
+
 // Listing a card withdraws its last listing first.
-type Step = list(RealCard, Reading) | withdraw(RealCard) | correct(RealCard) | search_again
+type Step =
+  | list(RealCard, Reading, Spelling)
+  | withdraw(RealCard)
+  | correct(RealCard)
+  | respell(RealCard, Spelling)
+  | search_again
+
 type Steps = List<Step> where it.size <= 14
 
 test "a search holds each card that it has ever held, and no other" (steps: Steps) {
   with_server(() => {
     crew = new_crew()
-    var labels = Map.of(RealCard.all, card => (card, "card {card.name}"))
+    var labels = Map.of(RealCard.all, card => (card, "é {card.name}"))
     var paths = Map<RealCard, Text>(), held = Set.of([RealCard.raw, :mirror])
     for card in held {
       paths[card] = crew.list_card(labels[card], card.files(:whole))
@@ -285,15 +302,18 @@ test "a search holds each card that it has ever held, and no other" (steps: Step
 
     for at, step in steps {
       match step {
-        :list(card, reading) => {
+        :list(card, reading, spelling) => {
           if paths.get(card) is some(path) { crew.withdraw(path) }
-          paths[card] = crew.list_card(labels[card], card.files(reading))
+          paths[card] = crew.list_card(spelling.of(labels[card]), card.files(reading))
           if reading is :whole and card is not :unrelated { held.add(card) }
         }
         :withdraw(card) => crew.withdraw(paths.swap_remove(card) else continue)
         :correct(card) => if paths.get(card) is some(path) {
           labels[card] = "label {at}"
           expect crew.correct(path, labels[card]).status() == 204
+        }
+        :respell(card, spelling) => if paths.get(card) is some(path) {
+          expect crew.correct(path, spelling.of(labels[card])).status() == 204
         }
         :search_again => crew.review(id, "searching")
       }
