@@ -11,7 +11,8 @@
 5. A mirrored card doesn't count its frames twice, or make a gap.
 6. The cards that the lead is searching stay held until the lead says so, or the frames are found.
    A search never ends by itself while a frame that it names is missing, or has only empty files. It
-   holds its cards even once they're withdrawn and listed again under the same label.
+   holds its cards even once they're withdrawn and listed again under the same label, ignoring case
+   and outer spaces.
 7. Only a wedding's crew can see or change anything of it, and only its lead can review a gap,
    correct a label or change the roll.
 8. Two different pictures are never counted as one frame just because they share a counter, or are

@@ -103,7 +103,9 @@ A search lasts until the lead settles it, or all of its frames are found, with n
 its ends. Only the lead can end a search of a `reset_after_pause`, since counters can't say when all
 of that has been found. If a search's gap changes, the old one is listed last, as `outdated`. An
 open search holds its cards even if their labels are corrected, or they're withdrawn and listed again
-under the same label.
+under the same label, ignoring case and outer spaces. A card that's listed again under a wholly new
+label counts as a new card, and only waits if it still has one of those frames. So list it under its
+old label, and then correct that.
 
 Counters can't reveal a camera's missing first or last card, so keep a roll, or check the first and
 last frames in `GET /cameras`. Nor can they reveal a missing card whose frames are all on a mirror,

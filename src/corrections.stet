@@ -5,6 +5,7 @@
 import server/private_rows { Private }
 import ./access { Viewer }
 import ./gaps { Gap }
+import ./labels
 import ./sequence { Frame }
 import ./state { Correction, Name, State, Subject }
 import ./timeline { Timeline }
@@ -15,7 +16,7 @@ pub fn count(state: State, viewer: Viewer) -> Int {
 
 pub fn record(edit state: State, viewer: Viewer, old_label: Name, new_label: Name) {
   is_shared = state.cards.all().under(viewer.wedding()).to_list().any(((key, row)) => {
-    state.withdrawals.has(key) and viewer.open(row).label == old_label
+    state.withdrawals.has(key) and labels.are_same(viewer.open(row).label, old_label)
   })
 
   correction = Private(viewer.wedding(), Correction { old_label, new_label, is_shared })
@@ -33,7 +34,8 @@ pub fn relabeled(state: State, viewer: Viewer, subject: Subject, now: Timeline) 
 // again.
 pub fn after_withdrawal(state: State, viewer: Viewer, label: Text) -> List<Text> {
   made = since(state, viewer, 0)
-  first = made.find_where(one => one.is_shared and one.old_label == label) else made.size
+  first =
+    made.find_where(one => one.is_shared and labels.are_same(one.old_label, label)) else made.size
   follow([label], made[first..], keeps_shared: true)
 }
 
@@ -54,16 +56,17 @@ fn relabel(end: Frame, later: [Correction], now: Timeline) -> Frame {
   Frame { ..end, cards: follow(end.cards, later, keeps_shared: true) }
 }
 
-fn follow(labels: [Text], later: [Correction], keeps_shared: Bool) -> List<Text> {
-  var found = copy labels
+fn follow(cards: [Text], later: [Correction], keeps_shared: Bool) -> List<Text> {
+  var found = copy cards
   for correction in later {
-    at = found.find(correction.old_label) else continue
+    at = found.find_where(label => labels.are_same(label, correction.old_label)) else continue
     if keeps_shared and correction.is_shared {
-      found.push_unique(correction.new_label)
+      found.push(correction.new_label)
     } else {
       found[at] = correction.new_label
-      found = Set.of(found).keys()
     }
+
+    found = labels.distinct(found)
   }
 
   found

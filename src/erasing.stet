@@ -60,7 +60,7 @@ pub fn report(
   claim if result.safe_to_erase { roll_call.is_free(state, viewer, card) }
 
   withdrawn = state.withdrawals.has(viewer.key(id))
-  waiting_for_lead = held.has(card.label) and not withdrawn
+  waiting_for_lead = held.has(unicode.name_key(card.label)) and not withdrawn
   waiting_for_cards = if withdrawn { 0 } else { roll_call.count_holding(holds, card) }
   is_waiting = waiting_for_lead or waiting_for_cards > 0
   files_to_upload = count_unstored(state, viewer, card.files)
@@ -89,11 +89,12 @@ fn count_unstored(state: State, viewer: Viewer, files: [ListedFile]) -> Size {
   count
 }
 
-// Returns the labels of the cards that have to wait for the lead. The missing frames may be on a
-// card beside their gap, in a folder that its listing skipped, or deleted but still recoverable.
+// Returns the labels of the cards that have to wait for the lead, each as its `name_key`. The
+// missing frames may be on a card beside their gap, in a folder that its listing skipped, or
+// deleted but still recoverable.
 pub fn held_labels(findings: [Finding]) -> Set<Text> {
-  claim every label: Text {
-    result.has(unicode.name_key(label)) == any finding in findings { holds_back(finding, label) }
+  claim every key: Text {
+    result.has(key) == any finding in findings { holds_back(finding, key) }
   }
 
   var held = Set<Text>()
@@ -104,25 +105,31 @@ pub fn held_labels(findings: [Finding]) -> Set<Text> {
     }
 
     if needs_lead {
-      held.extend(finding.gap.before.cards)
-      held.extend(finding.gap.after.cards)
-      held.extend(finding.also_held)
+      held.extend(keys_of(finding.gap.before.cards))
+      held.extend(keys_of(finding.gap.after.cards))
+      held.extend(keys_of(finding.also_held))
     }
   }
 
   held
 }
 
-spec fn holds_back(finding: Finding, label: Text) -> Bool {
-  is_named = is_among(label, finding.gap.before.cards)
-    or is_among(label, finding.gap.after.cards)
-    or is_among(label, finding.also_held)
+fn keys_of(labels: [Text]) -> List<Text> {
+  claim every key: Text { result.has(key) == is_among(key, labels) }
+
+  labels.map(label => unicode.name_key(label))
+}
+
+spec fn holds_back(finding: Finding, key: Text) -> Bool {
+  is_named = is_among(key, finding.gap.before.cards)
+    or is_among(key, finding.gap.after.cards)
+    or is_among(key, finding.also_held)
 
   is_unreviewed_card = finding.review is none and finding.gap.kind != :deletions
   is_named and (is_unreviewed_card or finding.review?.verdict == :searching)
 }
 
 // Labels ignore case and outer spaces.
-spec fn is_among(label: Text, labels: [Text]) -> Bool {
-  any other in labels { unicode.name_key(other) == unicode.name_key(label) }
+spec fn is_among(key: Text, labels: [Text]) -> Bool {
+  any label in labels { unicode.name_key(label) == key }
 }

@@ -175,6 +175,27 @@ test "a search holds a card that's listed again in another case, and under anoth
   })
 }
 
+test "a search names a card that's listed again just once, in its present spelling" {
+  with_server(() => {
+    crew = new_crew()
+    first = crew.list_card("A1", with_hole("R5", "RAW"))
+    _ = crew.search()
+    crew.withdraw(first)
+    _ = crew.list_card("a1", with_hole("R5", "RAW"))
+    expect crew.gaps().json_at("gaps.0.before.cards") == `["a1"]`
+  })
+}
+
+test "a card that's listed again under a wholly new label is a new card to a search" {
+  with_server(() => {
+    crew = new_crew()
+    first = crew.list_card("A1", with_hole("R5", "RAW"))
+    _ = crew.search()
+    crew.withdraw(first)
+    expect crew.is_safe(crew.store_card("B7", with_hole("R5", "RAW")[..8]))
+  })
+}
+
 // The counters on either side of a pause of 26 minutes.
 table Ends          | before: Int | after: Int {
   rise              | 20          | 24

@@ -1,6 +1,7 @@
 // Finds what has become of an earlier gap, now that cards have been listed or withdrawn.
 import ./counters { Counter, LastCounter }
 import ./gaps { Gap }
+import ./labels
 import ./sequence { Frame, time_tolerance }
 
 // A camera's frames in order. `positions` finds them by their counter and their second, and `empty`
@@ -34,7 +35,8 @@ fn Timeline.position_of(self, frame: Frame) -> Size? {
 
 // Whether the frame is still there, on each of its cards.
 pub fn Timeline.has(self, frame: Frame) -> Bool {
-  @position_of(frame) is some(at) and frame.cards.all(card => @frames[at].cards.has(card))
+  now = @frames[@position_of(frame) else return false]
+  labels.distinct(now.cards + frame.cards).size == now.cards.size
 }
 
 // Whether the gap's ends are both still there, with all of its frames and no other gap between
@@ -100,5 +102,5 @@ pub fn Timeline.with_current_ends(self, gap: Gap) -> Gap {
 
 fn Timeline.current(self, earlier: Frame) -> Frame {
   now = @frames[@position_of(earlier) else return earlier]
-  Frame { ..now, cards: Set.of(earlier.cards + now.cards).keys() }
+  Frame { ..now, cards: labels.distinct(earlier.cards + now.cards) }
 }
