@@ -15,7 +15,15 @@ data Shot { camera: Text, captured_at: Moment, counter: Int }
 data File { name: Text, length: Int, sha256: Text, shot: Shot? }
 data Listing is Json { label: Text, files: List<File> }
 data NewLabel is Json { label: Text }
-data Card is Json { label: Text, files_to_upload: Int, waiting_for_cards: Int, safe_to_erase: Bool }
+
+data Card is Json {
+  label: Text,
+  files_to_upload: Int,
+  waiting_for_lead: Bool,
+  waiting_for_cards: Int,
+  safe_to_erase: Bool,
+}
+
 data Cards is Json { cards: List<Card> }
 data Gaps is Json { gaps: List<Made> }
 data NewEntry { label: Text, holder: Text, camera: Text }
@@ -167,6 +175,39 @@ fn try_full_roll(api: web.Client) {
   if api.get_json<Roll>("/weddings/{wedding}/roll") != roll { panic("a refusal changed the roll") }
 }
 
+// Searches for 150,000 frames, which then turn up as empty files. One of their cards is withdrawn,
+// and listed again with the last file that the wedding has room for.
+fn try_largest_search(api: web.Client) {
+  wedding = new_wedding(api)
+  _ = list_card(api, wedding, Listing { label: "first", files: run_of(1, 49_998, length: 1) })
+  _ = list_card(api, wedding, Listing { label: "last", files: run_of(199_999, 1, length: 1) })
+  gap = api.get_json<Gaps>("/weddings/{wedding}/gaps").gaps[0]
+  review = web.Request { method: "PUT", body: :json(`{"verdict":"searching"}`) }
+  _ = api.request("/weddings/{wedding}/gaps/{gap.id}/review", review)
+
+  var ids = List<Text>()
+  for card in 0..3 {
+    files = run_of(49_999 + 50_000 * card, 50_000, length: 0)
+    ids.push(list_card(api, wedding, Listing { label: "F{card}", files }))
+  }
+
+  _ = api.request("/weddings/{wedding}/cards/{ids[1]}/withdraw", web.Request { method: "POST" })
+  _ = list_card(api, wedding, Listing { label: "f1", files: run_of(1, 1, length: 1) })
+
+  Console.print("A search of 150000 empty files:")
+  if get_promptly<Cards>(api, wedding, "cards").cards.count(card => card.waiting_for_lead) != 5 {
+    panic("the search let go of a card")
+  }
+}
+
+fn run_of(first: Int, count: Int, length: Int) -> List<File> {
+  List.filled_by(count, i => {
+    counter = first + i
+    shot = Shot { camera: "R5", captured_at: Moment.epoch() + counter * 1s, counter }
+    File { name: "{counter}.JPG", length, sha256: (length * counter).zero_pad(64), shot }
+  })
+}
+
 fn main() {
   url = settings.url("URL") else panic("URL isn't set")
   var api = web.Client { site: web.site(url), timeout: 2m }, server = start()
@@ -208,5 +249,6 @@ fn main() {
   try_largest_wedding(api, card_count: 4, camera_count: 1, step: -2)
   try_largest_wedding(api, card_count: 1_000, camera_count: 200_000, step: 2)
   try_full_roll(api)
+  try_largest_search(api)
   if exec.stop(server, :term, 30s) is not :exited(0) { panic("the server didn't stop cleanly") }
 }
