@@ -101,11 +101,12 @@ again.
 
 A search lasts until the lead settles it, or all of its frames are found, with no gap left between
 its ends. Only the lead can end a search of a `reset_after_pause`, since counters can't say when all
-of that has been found. If a search's gap changes, the old one is listed last, as `outdated`. An
-open search holds its cards even if their labels are corrected, or they're withdrawn and listed again
-under the same label, ignoring case and outer spaces. A card that's listed again under a wholly new
-label counts as a new card, and only waits if it still has one of those frames. So list it under its
-old label, and then correct that.
+of that has been found. If a search's gap changes, the old one is listed last, as `outdated`.
+
+An open search holds its cards even if their labels are corrected, or they're withdrawn and listed
+again under the same label, ignoring case and outer spaces. A card that's listed again under a
+wholly new label counts as a new card, which the search only holds for the frames on its new
+listing. So list it under its old label, and then correct that.
 
 Counters can't reveal a camera's missing first or last card, so keep a roll, or check the first and
 last frames in `GET /cameras`. Nor can they reveal a missing card whose frames are all on a mirror,
@@ -115,6 +116,8 @@ for a few deletions, if:
 - It ran through a rollover in under 15 minutes, faster than a frame a second, and the next card
   starts at 10 or less.
 - It held a whole turn of the counter, and fewer than ten frames more.
+- It followed a reset that left a card in, and that card then came within ten frames of its own
+  earlier counters without repeating one. That looks just like a clock that was set back.
 
 A clock that was set back is followed if one card has the frames on both sides of the change, with
 fewer than ten missing between them. It mustn't go back past a reset, or over half of the counter's
@@ -130,8 +133,8 @@ folder, so the gap is reported. Once you know that the card was put back, settle
 A failing card leaves empty files. Those are matched to a mirror's only by their counter and a time
 within two seconds, so a mirror with other times may then show a false gap. To a search, a frame
 that has only empty files hasn't been found, and each card that lists one of those waits. Where
-nobody is searching, they count as pictures, so **a card of empty files can close a gap and be called
-safe,** though its pictures might be recovered.
+nobody is searching, they count as pictures, so **a card of empty files can close a gap and be
+called safe,** though its pictures might be recovered.
 
 ## The roll
 The roll catches any card that the lead entered and nobody has listed, whatever the counters show.
@@ -164,8 +167,11 @@ Proved, taking the library's store and sign-in on trust:
 - A card is called safe only if every file that it lists is stored, with that length and checksum,
   and isn't marked as damaged. It's then called safe unless it's withdrawn, held by the roll, or
   waiting for the lead. So the roll never makes a card safe.
-- A current card waits for the lead just when a gap that needs the lead names its label, spelled
-  exactly the same. That's a gap marked `searching`, or an unreviewed one that isn't `deletions`.
+- A current card waits for the lead just when its label, ignoring case and outer spaces, is among
+  those that were found for a gap that needs the lead. That's a gap marked `searching`, or an
+  unreviewed one that isn't `deletions`. Finding a search's labels is only tested.
+- The check that ends a search never passes a `reset_after_pause`, or a gap that names a counter
+  which no frame between its ends has.
 - An entry's status is the one in the table, given the stored listings and its verdict. The roll
   holds just the cards that are described above, and `waiting_for_cards` counts the entries that
   hold each. No route removes an entry.
@@ -197,9 +203,12 @@ Only tested:
   again at a later time, telling a rollover from a reset, and the kind of gap at a fall. A simulated
   camera that mirrors, writes RAW and JPEG, deletes, resets, loses cards and sets its clock back is
   followed all the way to the held cards. That's what shows that a rollover or a mirror makes no
-  gap. The tests miss a reset within one second, which makes a false gap (REVIEWS.md).
-- That a review stays with its gap, and that a search keeps holding its cards when its gap changes.
-  REVIEWS.md has two cases in which a search lets go too soon.
+  gap. Other random days check that a reset isn't taken for a late clock, outside the limits in
+  NOTES.md. The tests miss a reset within one second, and one that comes close to a clock's being
+  set back, which make false gaps (bugs 3 and 6 in REVIEWS.md).
+- That a review stays with its gap, that nothing but the lead or that check ends a search, and that
+  empty files don't. Also which cards a search holds, through random runs of listings, withdrawals
+  and corrections.
 - That a correction is accepted when it should be, leaves the stored files as they were, and ends
   the verdicts on both of its labels, and that a search follows its card to the new label.
 - Entering cards and verdicts, and the roll's reply, with its order, notes, `not_on_roll` and

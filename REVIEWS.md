@@ -1,4 +1,6 @@
 # Reviews
+Bugs 1, 2, 4 and 5 have been mended, and the owner's question 2 is answered in README.md. Bugs 3, 6
+and 7 are still open.
 
 ## 2027-01-09, of 15fb7c4
 Tried on the built server:
