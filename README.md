@@ -9,7 +9,8 @@ missing pictures, calls the roll of the cards that went out, and says which card
     tmp/main
 
 It listens on `HOST` and `PORT` (127.0.0.1:8080), and keeps everything in the folder `DATA` (data).
-Anyone who can reach it can sign up and fill that disk, so keep it on the studio's own network.
+It never deletes a file, a wedding or an account. Anyone who can reach it can sign up and fill that
+disk, so keep it on the studio's own network.
 
 This signs up, puts two cards on the roll, lists the first, uploads its one picture, and asks
 whether it's safe, before and after the second turns out to be unused:
@@ -90,7 +91,8 @@ of a spare one. A withdrawn card gets 409 `card_is_withdrawn`.
 A card is safe to erase once all of its files are stored, unless it's withdrawn, held by the roll,
 or waiting for the lead. It waits for the lead while it has the frame just before or after an
 unreviewed gap of the first two kinds, or any gap marked `searching`. A later card can reveal a gap,
-so list every card before erasing any.
+so list every card before erasing any. If the frame beside a gap is only on a mirror, the main card
+doesn't wait. A card swap that the counters can't check holds nothing back.
 
 The service doesn't read files back unasked, so **to check a card before erasing it, fetch each of
 its files** to the end, and then ask about the card again. If a stored copy can't be read back
@@ -119,6 +121,7 @@ for a few deletions, if:
 - It followed a reset that left a card in, and that card then came within ten frames of its own
   earlier counters without repeating one. That looks just like a clock that was set back.
 
+Capture times are believed, and the lead can't declare that a clock was changed.
 A clock that was set back is followed if one card has the frames on both sides of the change, with
 fewer than ten missing between them. It mustn't go back past a reset, or over half of the counter's
 range. Otherwise the same listings can fit two different days, and the gaps may be wrong. So may
