@@ -1,5 +1,5 @@
 import server/scenarios
-import ./helpers { new_crew, picture, Picture, pictures, with_server }
+import ./helpers { emptied, new_crew, picture, Picture, pictures, with_server }
 
 with scenarios
 
@@ -119,33 +119,25 @@ test "two different pictures with one counter are two frames, and neither is mir
   })
 }
 
-// What a failing card leaves of the frame with that counter.
-fn with_empty(files: [Picture], counter: Int) -> List<Picture> {
-  files.map(file => if file.counter == counter { Picture { ..file, contents: "" } } else { file })
-}
-
 test "empty files with one counter don't hide a missing card" {
   with_server(() => {
     crew = new_crew()
     cards = [
-      crew.store_card("A", with_empty(pictures(1, 20), 20)),
-      crew.store_card("B", with_empty(pictures(41, 60, 120) + pictures(1, 30, 300), 20)),
+      crew.store_card("A", emptied(pictures(1, 20), only: 20)),
+      crew.store_card("B", emptied(pictures(41, 60, 120) + pictures(1, 30, 300), only: 20)),
     ]
 
     expect ["frames", "mirrored_frames", "resets"].map(name => crew.count(name)) == [70, 0, 1]
     crew.expect_one_missing_card(before: 20, after: 41)
-    for card in cards {
-      expect crew.assistant.get(card).json_at("waiting_for_lead") == "true"
-      expect not crew.is_safe(card)
-    }
+    expect cards.all(card => crew.waits(card))
   })
 }
 
 test "empty files on both sides of a reset are two frames, and make no gap" {
   with_server(() => {
     crew = new_crew()
-    first = crew.store_card("A", with_empty(pictures(1, 20), 5))
-    second = crew.store_card("B", with_empty(pictures(1, 20, 300), 5))
+    first = crew.store_card("A", emptied(pictures(1, 20), only: 5))
+    second = crew.store_card("B", emptied(pictures(1, 20, 300), only: 5))
     expect crew.count("frames") == 40 and crew.count("resets") == 1
     expect crew.gaps().int_at("gaps.size") == 0
     expect crew.is_safe(first) and crew.is_safe(second)
@@ -154,7 +146,7 @@ test "empty files on both sides of a reset are two frames, and make no gap" {
 
 test "a mirror's empty file joins its frame within two seconds" {
   with_server(() => {
-    (crew, files) = (new_crew(), with_empty(pictures(1, 20), 5))
+    (crew, files) = (new_crew(), emptied(pictures(1, 20), only: 5))
     _ = crew.store_card("A", files)
     _ = crew.store_card("B", files.map(file => Picture { ..file, second: file.second + 2 }))
     expect crew.count("frames") == 20 and crew.count("mirrored_frames") == 20
@@ -171,9 +163,7 @@ test "a card that's put back in a camera that starts each card at 1 makes a gap 
     ]
 
     crew.expect_one_missing_card(before: 30, after: 51)
-    for card in cards {
-      expect crew.assistant.get(card).json_at("waiting_for_lead") == "true"
-    }
+    expect cards.all(card => crew.waits(card))
 
     crew.review_first_gap("false_alarm")
     expect cards.all(card => crew.is_safe(card))

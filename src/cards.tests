@@ -1,7 +1,7 @@
 import tasks
 import server/saved_state
 import server/scenarios
-import ./helpers { from_camera, listing, new_crew, picture, pictures, sign_up, with_server }
+import ./helpers { from_camera, listing, new_crew, picture, pictures, r5, sign_up, with_server }
 
 with scenarios
 
@@ -63,9 +63,7 @@ test "a withdrawn listing is never safe and makes no gaps, but its files can sti
     expect crew.is_safe(wrong) and crew.gaps().int_at("gaps.size") == 1
     expect crew.photographer.post("{wrong}/withdraw", "").status() == 403
     expect crew.lead.post("{crew.path}/cards/unknown/withdraw", "").status() == 404
-    for _ in 0..2 {
-      expect crew.lead.post("{wrong}/withdraw", "").status() == 204
-    }
+    for _ in 0..2 { crew.withdraw(wrong) }
 
     expect not crew.is_safe(wrong) and crew.gaps().int_at("gaps.size") == 0
     expect crew.lead.get("{wrong}/files/1").body == files[1].contents
@@ -101,20 +99,20 @@ test "a wedding has a limit on its cards and on its files" {
 test "a label can be corrected to any that no other current card has" {
   with_server(() => {
     crew = new_crew()
-    a1 = crew.store_card("A1", from_camera("R5", 1, 20))
-    a2 = crew.store_card("A2", from_camera("R5", 21, 40))
+    a1 = crew.store_card("A1", r5(1, 20))
+    a2 = crew.store_card("A2", r5(21, 40))
     taken = crew.correct(a2, " a1 ")
     expect taken.status() == 409 and taken.contains("label_taken") and crew.label(a2) == "A2"
     expect crew.correct(a2, "a2").status() == 204 and crew.label(a2) == "a2"
 
-    expect crew.lead.post("{a1}/withdraw", "").status() == 204
+    crew.withdraw(a1)
     for label in ["A1", "a2", "A9"] {
       refused = crew.correct(a1, label)
       expect refused.status() == 409 and refused.contains("card_is_withdrawn")
     }
 
     expect crew.correct(a2, "A1").status() == 204 and crew.label(a1) == "A1"
-    files = from_camera("R5", 41, 60)
+    files = r5(41, 60)
     expect crew.photographer.post("{crew.path}/cards", listing("A2", files)).status() == 201
     again = crew.photographer.post("{crew.path}/cards", listing("a1", files))
     expect again.status() == 409 and again.contains("label_taken")
@@ -123,7 +121,7 @@ test "a label can be corrected to any that no other current card has" {
 
 test "a corrected card keeps its files and its uploads" {
   with_server(() => {
-    (crew, files) = (new_crew(), from_camera("R5", 1, 20))
+    (crew, files) = (new_crew(), r5(1, 20))
     card = crew.list_card("A-1", files)
     for number in 0..19 {
       expect crew.upload(card, number, files[number].contents).status() == 204
@@ -143,7 +141,7 @@ test "a corrected card keeps its files and its uploads" {
 test "a correction needs the lead, one of the wedding's cards and a good label" {
   with_server(() => {
     (crew, stranger) = (new_crew(), sign_up("bo"))
-    card = crew.list_card("A1", from_camera("R5", 1, 20))
+    card = crew.list_card("A1", r5(1, 20))
     for (client, status) in [(crew.photographer, 403), (crew.assistant, 403), (stranger, 404)] {
       expect client.put("{card}/label", `{"label":"A2"}`).status() == status
     }

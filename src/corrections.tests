@@ -31,7 +31,7 @@ test "a search follows its card to a new label, and lets go of the old one" {
   with_server(() => {
     crew = new_crew()
     card = crew.store_card("A-1", ends())
-    crew.review_first_gap("searching")
+    _ = crew.search()
     if is_outdated_first { crew.outdate(upset) }
     for label in ["a1", "A1"] { expect crew.correct(card, label).status() == 204 }
     if not is_outdated_first { crew.outdate(upset) }
@@ -49,13 +49,13 @@ test "a search isn't moved by the corrections from before it, or in another wedd
     other = crew.store_card("A1", from_camera("Z9", 1, 1))
     expect crew.correct(other, "B1").status() == 204
     card = crew.store_card("A1", ends())
-    crew.review_first_gap("searching")
+    _ = crew.search()
     crew.outdate(:ends_moved)
 
     for _ in 0..2 {
       stranger = elsewhere.list_card("A1", ends())
       expect elsewhere.correct(stranger, "B1").status() == 204
-      expect elsewhere.lead.post("{stranger}/withdraw", "").status() == 204
+      elsewhere.withdraw(stranger)
     }
 
     expect crew.searched() == `["A1"]` and not crew.is_safe(card) and crew.is_safe(other)
@@ -85,8 +85,8 @@ test "a search follows a card that was listed again, and then corrected" {
   with_server(() => {
     crew = new_crew()
     first = crew.store_card("A-1", ends())
-    crew.review_first_gap("searching")
-    expect crew.lead.post("{first}/withdraw", "").status() == 204
+    _ = crew.search()
+    crew.withdraw(first)
     again = crew.list_card("A-1", ends().map(file => Picture { ..file, camera }))
     crew.outdate(:frame_found)
 
@@ -99,8 +99,8 @@ test "a card that borrows a withdrawn card's label doesn't take its search away"
   with_server(() => {
     crew = new_crew()
     first = crew.store_card("A1", ends())
-    crew.review_first_gap("searching")
-    expect crew.lead.post("{first}/withdraw", "").status() == 204
+    _ = crew.search()
+    crew.withdraw(first)
     expect crew.correct(crew.list_card("A1", from_camera("X100", 1, 1)), "B1").status() == 204
     expect not crew.is_safe(crew.list_card("A1", ends()
       .map(file => Picture { ..file, camera: "Z9" })))
@@ -118,8 +118,7 @@ test "however labels are swapped, a search holds its card and no other" (
   with_server(() => {
     crew = new_crew()
     (card, other) = (crew.store_card("a", ends()), crew.store_card("b", from_camera("Z9", 1, 1)))
-    path = "{crew.path}/gaps/{crew.gaps().text_at("gaps.0.id")}/review"
-    crew.review_first_gap("searching")
+    id = crew.search()
     crew.outdate(upset)
     for step in steps {
       match step {
@@ -128,13 +127,14 @@ test "however labels are swapped, a search holds its card and no other" (
           status = crew.correct(corrected, label.name).status()
           expect status == if crew.label(left) == label.name { 409 } else { 204 }
         }
-        :search_again => expect crew.lead.put(path, `{"verdict":"searching"}`).status() == 200
+        :search_again => crew.review(id, "searching")
       }
 
       expect crew.searched() == json.encode([crew.label(card)])
       expect not crew.is_safe(card) and crew.is_safe(other)
     }
 
-    expect crew.lead.put(path, `{"verdict":"deleted"}`).status() == 200 and crew.is_safe(card)
+    crew.review(id, "deleted")
+    expect crew.is_safe(card)
   })
 }

@@ -75,7 +75,7 @@ test "the cards beside a suspected missing card wait until the lead settles the 
     expect crew.is_safe(elsewhere) and not beside.any(card => crew.is_safe(card))
     expect crew.assistant.get("{crew.path}/cards").json_at("cards.1.waiting_for_lead") == "true"
 
-    crew.review_first_gap("searching")
+    _ = crew.search()
     expect not beside.any(card => crew.is_safe(card))
     crew.review_first_gap(each("deleted", "lost", "false_alarm"))
     expect beside.all(card => crew.is_safe(card))
@@ -98,7 +98,7 @@ test "deletions hold a card back only while the lead is searching for them" {
     crew = new_crew()
     card = crew.store_card("A1", [picture(1, 0), picture(3, 10)])
     expect crew.is_safe(card)
-    crew.review_first_gap("searching")
+    _ = crew.search()
     expect not crew.is_safe(card)
   })
 }
@@ -107,7 +107,7 @@ test "a search still holds its card after one of its frames has turned up" {
   with_server(() => {
     crew = new_crew()
     card = crew.store_card("A1", [picture(1, 0), picture(50, 60)])
-    crew.review_first_gap("searching")
+    _ = crew.search()
     _ = crew.list_card("mirror", [picture(1, 0), picture(2, 1), picture(50, 60)])
     expect not crew.is_safe(card)
   })
@@ -177,8 +177,7 @@ test "a search holds its card until every frame is found or the lead ends it" (c
   with_server(() => {
     (crew, ends) = (new_crew(), [frame_at(1, :same), frame_at(6, :same)])
     var card = crew.store_card("A1", ends), later = List<Later>()
-    id = crew.gaps().text_at("gaps.0.id")
-    crew.review_first_gap("searching")
+    id = crew.search()
 
     for at, change in changes {
       match change {
@@ -188,11 +187,9 @@ test "a search holds its card until every frame is found or the lead ends it" (c
           path = crew.list_card("{at}", counters.map(counter => frame_at(counter, times)))
           later.push(Later { path, counters, times })
         }
-        :withdraw_newest => if later.pop() is some(newest) {
-          expect crew.lead.post("{newest.path}/withdraw", "").status() == 204
-        }
+        :withdraw_newest => if later.pop() is some(newest) { crew.withdraw(newest.path) }
         :list_first_again => {
-          expect crew.lead.post("{card}/withdraw", "").status() == 204
+          crew.withdraw(card)
           card = crew.list_card("A1", ends)
         }
         :set_last_counter => {
@@ -208,10 +205,7 @@ test "a search holds its card until every frame is found or the lead ends it" (c
     }
 
     // Whatever has become of its gap, the lead can end it.
-    if crew.gaps().contains(id) {
-      expect crew.lead.put("{crew.path}/gaps/{id}/review", `{"verdict":"lost"}`).status() == 200
-    }
-
+    if crew.gaps().contains(id) { crew.review(id, "lost") }
     expect not crew.gaps("?open=true").contains(id)
     if not later.any(one => one.times is :other_zone) { expect crew.is_safe(card) }
   })

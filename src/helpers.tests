@@ -61,6 +61,22 @@ pub fn from_camera(camera: Str, first: Int, last: Int) -> List<Picture> {
   })
 }
 
+pub fn r5(first: Int, last: Int) -> List<Picture> { from_camera("R5", first, last) }
+
+// The RAW files of the same frames.
+pub fn raw(files: [Picture]) -> List<Picture> {
+  files.map(file => {
+    Picture { ..file, name: file.name.replace("JPG", "CR3"), contents: "raw {file.contents}" }
+  })
+}
+
+// What a failing card leaves of the files, or of just those with the counter `only`.
+pub fn emptied(files: [Picture], only: Int? = none) -> List<Picture> {
+  files.map(file => {
+    if only is none or only == file.counter { Picture { ..file, contents: "" } } else { file }
+  })
+}
+
 data SentShot { camera: Text, captured_at: Moment, counter: Int }
 data SentFile { name: Text, length: Int, sha256: Text, shot: SentShot }
 data SentCard is Json { label: Text, files: List<SentFile> }
@@ -98,6 +114,8 @@ pub fn Crew.store_card(self, label: Str, files: [Picture]) -> Text {
   card
 }
 
+pub fn Crew.withdraw(self, card: Str) { expect @lead.post("{card}/withdraw", "").status() == 204 }
+
 pub fn Crew.correct(self, card: Str, label: Str) -> Reply {
   @lead.put("{card}/label", json.object().put("label", label).finish())
 }
@@ -108,9 +126,12 @@ pub fn Crew.is_safe(self, card: Str) -> Bool {
   @assistant.get(card).json_at("safe_to_erase") == "true"
 }
 
+// Whether the card waits for the lead. One that does is expected not to be safe.
 pub fn Crew.waits(self, card: Str) -> Bool {
   report = @assistant.get(card)
-  report.json_at("waiting_for_lead") == "true" and report.json_at("safe_to_erase") == "false"
+  is_waiting = report.json_at("waiting_for_lead") == "true"
+  if is_waiting { expect report.json_at("safe_to_erase") == "false" }
+  is_waiting
 }
 
 // One of the numbers that sum up the first camera.
@@ -135,6 +156,13 @@ pub fn Crew.review(self, id: Str, verdict: Str) {
 }
 
 pub fn Crew.review_first_gap(self, verdict: Str) { @review(@gaps().text_at("gaps.0.id"), verdict) }
+
+// Marks the first gap as `searching`, and returns its id.
+pub fn Crew.search(self) -> Text {
+  id = @gaps().text_at("gaps.0.id")
+  @review(id, "searching")
+  id
+}
 
 pub data SentEntry { label: Text, holder: Text, camera: Text? }
 data SentRoll is Json { cards: List<SentEntry> }

@@ -1,6 +1,6 @@
 import tasks
 import server/scenarios { kill, start }
-import ./helpers { from_camera, new_crew, picture, Picture, pictures, with_server }
+import ./helpers { from_camera, new_crew, picture, Picture, pictures, r5, with_server }
 
 with scenarios
 
@@ -104,8 +104,8 @@ test "a search holds a card that's listed again under another camera's name" {
   with_server(() => {
     (crew, files) = (new_crew(), [picture(1, 0), picture(9, 60)])
     wrong = crew.store_card("A1", files)
-    crew.review_first_gap("searching")
-    expect crew.lead.post("{wrong}/withdraw", "").status() == 204
+    _ = crew.search()
+    crew.withdraw(wrong)
     expect not crew.is_safe(crew.list_card("A1", files.map(file => Picture {
       ..file,
       camera: "Z9",
@@ -139,7 +139,7 @@ test "a review stays with its gap when a mirror arrives, or a card is listed aga
     crew.review_first_gap("lost")
 
     _ = crew.list_card("mirror", pictures(501, 502, 3_600))
-    expect crew.lead.post("{first}/withdraw", "").status() == 204
+    crew.withdraw(first)
     _ = crew.list_card("A1 again", pictures(1, 2))
     expect crew.gaps().text_at("gaps.0.review.verdict") == "lost"
   })
@@ -174,14 +174,11 @@ test "a gap keeps its id and its latest review while the same frames are missing
           files = List.filled_by(3, i => picture(counters[i], 10 * counters[i] - lags[i]))
           cards.push(crew.list_card("{at}", files))
         }
-        :withdraw_oldest => if cards.size > 1 {
-          expect crew.lead.post("{cards.remove(0)}/withdraw", "").status() == 204
-        }
+        :withdraw_oldest => if cards.size > 1 { crew.withdraw(cards.remove(0)) }
         :review(is_first, verdict) => {
           number = if is_first { 0 } else { 1 }
           id = crew.gaps().text_at("gaps.{number}.id")
-          body = json.object().put("verdict", verdict.name).finish()
-          expect crew.lead.put("{crew.path}/gaps/{id}/review", body).status() == 200
+          crew.review(id, verdict.name)
           reviewed[number] = (id, verdict)
         }
       }
@@ -219,7 +216,7 @@ test "deletions that were settled are reviewed again if they come to suggest a c
     _ = crew.list_card("A2", [picture(20, 60)])
     crew.review_first_gap("deleted")
 
-    expect crew.lead.post("{mirror}/withdraw", "").status() == 204
+    crew.withdraw(mirror)
     expect crew.gaps("?open=true").text_at("gaps.0.kind") == "missing_card"
   })
 }
@@ -227,8 +224,8 @@ test "deletions that were settled are reviewed again if they come to suggest a c
 test "a gap keeps its id and its review, and names a corrected card by its new label" {
   with_server(() => {
     crew = new_crew()
-    a1 = crew.store_card("A1", from_camera("R5", 1, 20))
-    a3 = crew.store_card("A-3", from_camera("R5", 41, 60))
+    a1 = crew.store_card("A1", r5(1, 20))
+    a3 = crew.store_card("A-3", r5(41, 60))
     id = crew.gaps().text_at("gaps.0.id")
 
     expect crew.correct(a3, "A3").status() == 204
@@ -238,7 +235,7 @@ test "a gap keeps its id and its review, and names a corrected card by its new l
     frames = crew.lead.get("{crew.path}/cameras/R5/frames")
     expect frames.int_at("frames.39.counter") == 60
       and frames.json_at("frames.39.cards") == `["A3"]`
-    expect [a1, a3].all(card => crew.assistant.get(card).json_at("waiting_for_lead") == "true")
+    expect [a1, a3].all(card => crew.waits(card))
 
     crew.review_first_gap("lost")
     review = crew.gaps().json_at("gaps.0.review")

@@ -1,13 +1,13 @@
 import tasks
 import server/scenarios { kill, move_clock, power_loss, start }
-import ./helpers { entry, from_camera, new_crew, pictures, sign_up, with_server }
+import ./helpers { entry, from_camera, new_crew, pictures, r5, sign_up, with_server }
 
 with scenarios
 
 test "the roll says which cards are in, in the order that they were first entered" {
   with_server(() => {
     crew = new_crew()
-    _ = crew.list_card("A1", from_camera("R5", 1, 2))
+    _ = crew.list_card("A1", r5(1, 2))
     entered = crew.enter([entry("S1", none), entry("a1 ", " r5 "), entry("B1", "Z9")])
     expect entered.status() == 200 and entered.body == crew.roll().body
     expect entered.json_at("cards.0.camera") == "null" and entered.text_at("cards.1.camera") == "R5"
@@ -15,13 +15,13 @@ test "the roll says which cards are in, in the order that they were first entere
     expect crew.statuses() == ["out", "in", "out"]
 
     _ = crew.list_card("S1", from_camera("X100", 1, 2))
-    wrong = crew.list_card("B1", from_camera("R5", 3, 4))
+    wrong = crew.list_card("B1", r5(3, 4))
     expect crew.statuses() == ["in", "in", "wrong_camera"] and not crew.is_roll_complete()
-    expect crew.lead.post("{wrong}/withdraw", "").status() == 204
+    crew.withdraw(wrong)
     expect crew.statuses() == ["in", "in", "out"] and not crew.is_roll_complete()
 
     // One picture from its camera is enough.
-    _ = crew.list_card("B1", from_camera("R5", 3, 4) + from_camera("z9", 1, 1))
+    _ = crew.list_card("B1", r5(3, 4) + from_camera("z9", 1, 1))
     power_loss()
     start([])
     expect crew.statuses() == ["in", "in", "in"] and crew.is_roll_complete()
@@ -43,7 +43,7 @@ test "the current listings that have no entry are named, in the order that they 
   with_server(() => {
     crew = new_crew()
     listed = ["Z", "entered", "withdrawn", "A"].map(label => crew.list_card(label, pictures(1, 1)))
-    expect crew.lead.post("{listed[2]}/withdraw", "").status() == 204
+    crew.withdraw(listed[2])
     expect crew.enter([entry("ENTERED", none)]).json_at("not_on_roll") == `["Z","A"]`
   })
 }
@@ -80,7 +80,7 @@ test "a request with a bad entry enters nothing" {
 test "a wedding has no roll until the lead enters a good one" {
   with_server(() => {
     (crew, stranger) = (new_crew(), sign_up("bo"))
-    a1 = crew.store_card("A1", from_camera("R5", 1, 20))
+    a1 = crew.store_card("A1", r5(1, 20))
     empty = `{"cards":[],"not_on_roll":["A1"],"complete":false}`
     expect crew.roll().body == empty and crew.is_safe(a1)
     expect crew.enter([entry("B1", "R5"), entry("A1", "R5"), entry(" a1", "R5")]).status() == 400
@@ -151,7 +151,7 @@ test "a listing ends an earlier verdict for good, even if the clock has been set
     card = crew.list_card("a1", from_camera(each("R5", "Z9"), 1, 1))
     refused = crew.give_verdict(0, "unused")
     expect refused.status() == 409 and refused.contains("card_is_listed")
-    expect crew.lead.post("{card}/withdraw", "").status() == 204
+    crew.withdraw(card)
     expect crew.statuses() == ["out"] and crew.roll().text_at("cards.0.note") == ""
 
     move_clock(-1h)
@@ -167,7 +167,7 @@ test "a correction doesn't bring back a verdict that its card's listing had ende
       expect crew.give_verdict(place, "lost", "in the lake").status() == 200
     }
 
-    card = crew.store_card("a1", from_camera("R5", 1, 1))
+    card = crew.store_card("a1", r5(1, 1))
     expect crew.correct(card, "A2").status() == 204
     expect crew.statuses() == ["out", "lost"] and not crew.is_safe(card)
     expect crew.give_verdict(0, "lost").status() == 200 and crew.is_safe(card)
@@ -179,17 +179,11 @@ test "a correction ends a verdict on its new label for good, even if its card wa
   with_server(() => {
     crew = new_crew()
     _ = crew.enter([entry("A1", "R5")])
-    card = crew.list_card("A-1", from_camera("R5", 1, 1))
+    card = crew.list_card("A-1", r5(1, 1))
     expect crew.give_verdict(0, "lost", "in the lake").status() == 200
     expect crew.correct(card, " a1").status() == 204 and crew.statuses() == ["in"]
 
-    gone = if is_withdrawn {
-      crew.lead.post("{card}/withdraw", "")
-    } else {
-      crew.correct(card, "B")
-    }
-
-    expect gone.status() == 204
+    if is_withdrawn { crew.withdraw(card) } else { expect crew.correct(card, "B").status() == 204 }
     expect crew.statuses() == ["out"] and crew.roll().text_at("cards.0.note") == ""
   })
 }
@@ -202,13 +196,13 @@ test "a verdict that races its card's listing never outlasts it" {
     (card, status) = simulate(
       only: [],
       () => tasks.all(
-        () => crew.list_card("A1", from_camera("R5", 1, 1)),
+        () => crew.list_card("A1", r5(1, 1)),
         () => crew.lead.put(path, `{"verdict":"lost"}`).status(),
       ),
     )
 
     expect status is 200 | 409 and crew.statuses() == ["in"]
-    expect crew.lead.post("{card}/withdraw", "").status() == 204
+    crew.withdraw(card)
     expect crew.statuses() == ["out"]
   })
 }

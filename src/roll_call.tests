@@ -1,6 +1,6 @@
 // These tests follow the roll to the cards that it holds back.
 import server/scenarios { power_loss, start }
-import ./helpers { Crew, entry, from_camera, new_crew, Picture, with_server }
+import ./helpers { Crew, entry, from_camera, new_crew, Picture, r5, raw, with_server }
 
 with scenarios
 
@@ -13,12 +13,6 @@ fn Crew.waiting(self, cards: [Text]) -> List<Int> {
   })
 }
 
-fn Crew.waits_for_lead(self, card: Str) -> Bool {
-  @assistant.get(card).json_at("waiting_for_lead") == "true"
-}
-
-fn r5(first: Int, last: Int) -> List<Picture> { from_camera("R5", first, last) }
-
 test "a camera's cards wait for its last one, which no gap reveals" {
   with_server(() => {
     crew = new_crew()
@@ -27,7 +21,7 @@ test "a camera's cards wait for its last one, which no gap reveals" {
     for _ in 0..2 {
       expect crew.gaps().int_at("gaps.size") == 0
       expect crew.statuses() == ["in", "out", "in"] and not crew.is_roll_complete()
-      expect crew.waiting([a1, b1]) == [1, 0] and not crew.waits_for_lead(a1)
+      expect crew.waiting([a1, b1]) == [1, 0] and not crew.waits(a1)
       expect not crew.is_safe(a1) and crew.is_safe(b1)
       power_loss()
       start([])
@@ -62,12 +56,6 @@ test "an entry with no camera, or one that nobody has listed, holds every card" 
   })
 }
 
-fn raw(files: [Picture]) -> List<Picture> {
-  files.map(file => {
-    Picture { ..file, name: file.name.replace("JPG", "CR3"), contents: "raw {file.contents}" }
-  })
-}
-
 test "a missing RAW card holds its camera's cards, though its JPEG mirror is in" {
   with_server(() => {
     crew = new_crew()
@@ -89,17 +77,17 @@ test "a verdict on the roll settles no gap, and a gap's review settles no entry"
     crew = new_crew()
     _ = crew.enter(["A1", "A2", "A3"].map(label => entry(label, "R5")))
     cards = [crew.store_card("A1", r5(1, 20)), crew.store_card("A3", r5(41, 60))]
-    expect crew.waiting(cards) == [1, 1] and cards.all(card => crew.waits_for_lead(card))
+    expect crew.waiting(cards) == [1, 1] and cards.all(card => crew.waits(card))
 
     if is_gap_first {
       crew.review_first_gap("lost")
       expect crew.statuses() == ["in", "out", "in"] and crew.waiting(cards) == [1, 1]
-      expect not cards.any(card => crew.is_safe(card) or crew.waits_for_lead(card))
+      expect not cards.any(card => crew.is_safe(card) or crew.waits(card))
       expect crew.give_verdict(1, "lost").status() == 200
     } else {
       expect crew.give_verdict(1, "lost").status() == 200
       expect crew.waiting(cards) == [0, 0]
-      expect cards.all(card => crew.waits_for_lead(card) and not crew.is_safe(card))
+      expect cards.all(card => crew.waits(card))
       crew.review_first_gap("lost")
     }
 
@@ -119,7 +107,7 @@ test "a lost card that turns up, and is then withdrawn, holds the others again" 
     refused = crew.give_verdict(1, "lost")
     expect refused.status() == 409 and refused.contains("card_is_listed")
 
-    expect crew.lead.post("{a2}/withdraw", "").status() == 204
+    crew.withdraw(a2)
     expect crew.statuses() == ["in", "out"] and crew.waiting([a1, a2]) == [1, 0]
     expect crew.give_verdict(1, "lost").status() == 200 and crew.is_safe(a1)
   })
@@ -258,7 +246,7 @@ fn Plain.take_step(edit self, crew: Crew, step: Step, number: Int) {
       if edit @roll.get(label) is some(entered) { entered.verdict = none }
     }
     :withdraw(label) => if @current.swap_remove(label) is some(card) {
-      expect crew.lead.post("{card.path}/withdraw", "").status() == 204
+      crew.withdraw(card.path)
       expect crew.waiting([card.path]) == [0] and not crew.is_safe(card.path)
     }
     :correct(label, to) => {

@@ -2,16 +2,11 @@
 import tasks
 import unicode
 import server/scenarios { kill, start }
-import ./helpers { Crew, from_camera, new_crew, picture, Picture, pictures, with_server }
+import ./helpers {
+  Crew, emptied, from_camera, new_crew, picture, Picture, pictures, r5, raw, with_server,
+}
 
 with scenarios
-
-// Returns the id of the first gap, which is now being searched.
-fn Crew.search(self) -> Text {
-  id = @gaps().text_at("gaps.0.id")
-  @review(id, "searching")
-  id
-}
 
 fn Crew.expect_only_outdated(self, id: Str) {
   gaps = @gaps()
@@ -55,13 +50,6 @@ test "only the lead ends a search of a reset after a pause" {
     expect [a1, a2, a3].all(card => crew.is_safe(card))
   })
 }
-
-// What a failing card leaves of them.
-fn emptied(files: [Picture]) -> List<Picture> {
-  files.map(file => Picture { ..file, contents: "" })
-}
-
-fn r5(first: Int, last: Int) -> List<Picture> { from_camera("R5", first, last) }
 
 test "a search goes on while one of its frames has only empty files, and holds their card" {
   with_server(() => {
@@ -109,27 +97,25 @@ test "a search holds just the cards with its own empty frames, even once an end 
     ]
 
     expect crew.waits(failing) and others.all(card => crew.is_safe(card))
-    expect crew.lead.post("{a1}/withdraw", "").status() == 204
+    crew.withdraw(a1)
     expect crew.waits(failing) and others.all(card => crew.is_safe(card))
   })
 }
 
-fn Crew.withdraw(self, card: Str) { expect @lead.post("{card}/withdraw", "").status() == 204 }
-
-// Frames 10 to 12 are missing. `kind` tells a RAW file from its JPEG.
-fn with_hole(camera: Str, kind: Str) -> List<Picture> {
-  (r5(1, 9) + r5(13, 20)).map(file => Picture { ..file, camera, contents: kind + file.contents })
+// Frames 10 to 12 are missing. The files are the same, whichever camera they're listed under.
+fn with_hole(camera: Str) -> List<Picture> {
+  (r5(1, 9) + r5(13, 20)).map(file => Picture { ..file, camera })
 }
 
 test "a search holds a mirrored card that's listed again" {
   (first_camera, files_again) = each(("R6", 17), ("R5", 8))
   with_server(() => {
     crew = new_crew()
-    first = crew.store_card("A1", with_hole(first_camera, "RAW"))
-    m1 = crew.store_card("M1", with_hole(first_camera, "JPEG"))
+    first = crew.store_card("A1", raw(with_hole(first_camera)))
+    m1 = crew.store_card("M1", with_hole(first_camera))
     id = crew.search()
     crew.withdraw(first)
-    a1 = crew.store_card("A1", with_hole("R5", "RAW")[..files_again])
+    a1 = crew.store_card("A1", raw(with_hole("R5"))[..files_again])
     for _ in 0..2 {
       expect crew.waits(a1) and crew.waits(m1)
       expect crew.gaps().contains(`"cards":["A1","M1"]`) and not crew.gaps().contains("true")
@@ -164,10 +150,10 @@ test "a search holds a card that's listed again with its label typed differently
 test "a search holds a card that's listed again in another case, and under another camera" {
   with_server(() => {
     crew = new_crew()
-    first = crew.store_card("A1", with_hole("R6", "RAW"))
+    first = crew.store_card("A1", raw(with_hole("R6")))
     id = crew.search()
     crew.withdraw(first)
-    again = crew.store_card("a1", with_hole("R5", "RAW"))
+    again = crew.store_card("a1", raw(with_hole("R5")))
     expect crew.waits(again)
 
     crew.review(id, "deleted")
@@ -178,10 +164,10 @@ test "a search holds a card that's listed again in another case, and under anoth
 test "a search names a card that's listed again just once, in its present spelling" {
   with_server(() => {
     crew = new_crew()
-    first = crew.list_card("A1", with_hole("R5", "RAW"))
+    first = crew.list_card("A1", raw(with_hole("R5")))
     _ = crew.search()
     crew.withdraw(first)
-    _ = crew.list_card("a1", with_hole("R5", "RAW"))
+    _ = crew.list_card("a1", raw(with_hole("R5")))
     expect crew.gaps().json_at("gaps.0.before.cards") == `["a1"]`
   })
 }
@@ -189,10 +175,10 @@ test "a search names a card that's listed again just once, in its present spelli
 test "a card that's listed again under a wholly new label is a new card to a search" {
   with_server(() => {
     crew = new_crew()
-    first = crew.list_card("A1", with_hole("R5", "RAW"))
+    first = crew.list_card("A1", raw(with_hole("R5")))
     _ = crew.search()
     crew.withdraw(first)
-    expect crew.is_safe(crew.store_card("B7", with_hole("R5", "RAW")[..8]))
+    expect crew.is_safe(crew.store_card("B7", raw(with_hole("R5"))[..8]))
   })
 }
 
@@ -276,7 +262,7 @@ type Reading = whole | without_last_files | under_wrong_camera
 fn RealCard.files(self, reading: Reading) -> List<Picture> {
   ends = r5(8, 9) + r5(13, 13)
   files = match self {
-    :raw => ends.map(file => Picture { ..file, contents: "RAW {file.contents}" })
+    :raw => raw(ends)
     :mirror | :late_mirror => ends
     :other_zone => ends.map(file => Picture { ..file, second: file.second + 3_600 })
     :failing => r5(8, 8) + emptied(r5(10, 10))
@@ -354,19 +340,19 @@ test "a search holds each card that it has ever held, and no other" (steps: Step
 test "a search isn't taken from a withdrawn card by a mirror that borrows its label" {
   with_server(() => {
     crew = new_crew()
-    first = crew.list_card("A1", with_hole("R5", "RAW"))
+    first = crew.list_card("A1", raw(with_hole("R5")))
     _ = crew.search()
     crew.withdraw(first)
-    expect crew.correct(crew.list_card("A1", with_hole("R5", "JPEG")), "M1").status() == 204
-    expect crew.waits(crew.list_card("A1", with_hole("R5", "RAW")[..8]))
+    expect crew.correct(crew.list_card("A1", with_hole("R5")), "M1").status() == 204
+    expect crew.waits(crew.list_card("A1", raw(with_hole("R5"))[..8]))
   })
 }
 
 test "a search doesn't hold the label of a card that was withdrawn before it began" {
   with_server(() => {
     crew = new_crew()
-    crew.withdraw(crew.list_card("A1", with_hole("R5", "RAW")))
-    again = crew.list_card("A1", with_hole("R5", "RAW"))
+    crew.withdraw(crew.list_card("A1", raw(with_hole("R5"))))
+    again = crew.list_card("A1", raw(with_hole("R5")))
     _ = crew.search()
     expect crew.correct(again, "A2").status() == 204 and crew.waits(again)
     expect crew.is_safe(crew.store_card("A1", from_camera("Z9", 1, 5)))
@@ -376,13 +362,13 @@ test "a search doesn't hold the label of a card that was withdrawn before it beg
 test "a search that races a withdrawal holds the card when it's listed again" {
   with_server(() => {
     crew = new_crew()
-    first = crew.list_card("A1", with_hole("R5", "RAW"))
-    _ = crew.list_card("M1", with_hole("R5", "JPEG"))
+    first = crew.list_card("A1", raw(with_hole("R5")))
+    _ = crew.list_card("M1", with_hole("R5"))
     id = crew.search()
     _ = simulate(only: [], () => tasks.map_index(2, i => {
       if i == 0 { crew.review(id, "searching") } else { crew.withdraw(first) }
     }))
 
-    expect crew.waits(crew.list_card("A1", with_hole("R5", "RAW")[..8]))
+    expect crew.waits(crew.list_card("A1", raw(with_hole("R5"))[..8]))
   })
 }
