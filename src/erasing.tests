@@ -93,26 +93,6 @@ test "finding the missing card frees the cards beside it" {
   })
 }
 
-test "deletions hold a card back only while the lead is searching for them" {
-  with_server(() => {
-    crew = new_crew()
-    card = crew.store_card("A1", [picture(1, 0), picture(3, 10)])
-    expect crew.is_safe(card)
-    _ = crew.search()
-    expect not crew.is_safe(card)
-  })
-}
-
-test "a search still holds its card after one of its frames has turned up" {
-  with_server(() => {
-    crew = new_crew()
-    card = crew.store_card("A1", [picture(1, 0), picture(50, 60)])
-    _ = crew.search()
-    _ = crew.list_card("mirror", [picture(1, 0), picture(2, 1), picture(50, 60)])
-    expect not crew.is_safe(card)
-  })
-}
-
 test "no review makes a card safe while one of its files isn't stored" {
   with_server(() => {
     crew = new_crew()
@@ -148,65 +128,5 @@ test "whatever fails, a card that was called safe can be fetched in full" {
     }
 
     expect crew.is_safe(card)
-  })
-}
-
-// How another card's times compare with those of the first.
-type Times = same | rounded | other_zone
-
-type Change =
-  | list(has_frame: [Bool; 6], times: Times)
-  | withdraw_newest
-  | list_first_again
-  | set_last_counter
-
-type Changes = List<Change> where it.size <= 8
-data Later { path: Text, counters: List<Int>, times: Times }
-
-fn frame_at(counter: Int, times: Times) -> Picture {
-  shift = match times {
-    :same => 0
-    :rounded => -1
-    :other_zone => -3_600
-  }
-
-  Picture { ..picture(counter, 10 * counter + 1 + shift), contents: "frame {counter}" }
-}
-
-test "a search holds its card until every frame is found or the lead ends it" (changes: Changes) {
-  with_server(() => {
-    (crew, ends) = (new_crew(), [frame_at(1, :same), frame_at(6, :same)])
-    var card = crew.store_card("A1", ends), later = List<Later>()
-    id = crew.search()
-
-    for at, change in changes {
-      match change {
-        :list(has_frame, times) => {
-          counters = [1, 2, 3, 4, 5, 6].filter(counter => has_frame[counter - 1])
-          if counters.is_empty() { continue }
-          path = crew.list_card("{at}", counters.map(counter => frame_at(counter, times)))
-          later.push(Later { path, counters, times })
-        }
-        :withdraw_newest => if later.pop() is some(newest) { crew.withdraw(newest.path) }
-        :list_first_again => {
-          crew.withdraw(card)
-          card = crew.list_card("A1", ends)
-        }
-        :set_last_counter => {
-          expect crew.lead.put("{crew.path}/cameras/R5-001", `{"last_counter":999}`).status() == 204
-        }
-      }
-
-      // A card from another time zone may leave the lead to end the search.
-      is_found = [2, 3, 4, 5].all(counter => later.any(one => one.counters.has(counter)))
-      if is_found and later.any(one => one.times is :other_zone) { continue }
-      expect crew.is_safe(card) == is_found
-      expect crew.gaps("?open=true").contains(id) == not is_found
-    }
-
-    // Whatever has become of its gap, the lead can end it.
-    if crew.gaps().contains(id) { crew.review(id, "lost") }
-    expect not crew.gaps("?open=true").contains(id)
-    if not later.any(one => one.times is :other_zone) { expect crew.is_safe(card) }
   })
 }

@@ -80,39 +80,6 @@ test "a review doesn't carry over to what's left of a gap, even if the card arri
   })
 }
 
-test "a search outlasts its gap, even if the card arrives meanwhile" {
-  with_server(() => {
-    crew = new_crew()
-    card = crew.store_card("A1", [picture(1, 0), picture(9, 60)])
-    path = "{crew.path}/gaps/{crew.gaps().text_at("gaps.0.id")}/review"
-    replies = simulate(only: [], () => tasks.map_index(2, i => {
-      if i == 0 { return crew.lead.put(path, `{"verdict":"searching"}`) }
-      crew.photographer.post("{crew.path}/cards", helpers.listing("A2", [picture(2, 5)]))
-    }))
-
-    if replies[0].status() == 404 { return }
-    kill()
-    start([])
-    gaps = crew.gaps()
-    expect gaps.int_at("gaps.0.missing_frames") == 6 and gaps.json_at("gaps.0.outdated") == "false"
-    expect gaps.int_at("gaps.1.missing_frames") == 7 and gaps.json_at("gaps.1.outdated") == "true"
-    expect not crew.is_safe(card)
-  })
-}
-
-test "a search holds a card that's listed again under another camera's name" {
-  with_server(() => {
-    (crew, files) = (new_crew(), [picture(1, 0), picture(9, 60)])
-    wrong = crew.store_card("A1", files)
-    _ = crew.search()
-    crew.withdraw(wrong)
-    expect not crew.is_safe(crew.list_card("A1", files.map(file => Picture {
-      ..file,
-      camera: "Z9",
-    })))
-  })
-}
-
 // Saved reviews are found by these ids. If this test fails, every gap that a lead has settled would
 // reopen, so mend `survey.gap_id` and leave the ids as they are.
 test "a gap's id is the same in every release" {

@@ -3,7 +3,7 @@ import tasks
 import unicode
 import server/scenarios { kill, start }
 import ./helpers {
-  Crew, emptied, from_camera, new_crew, picture, Picture, pictures, r5, raw, with_server,
+  Crew, emptied, from_camera, listing, new_crew, picture, Picture, pictures, r5, raw, with_server,
 }
 
 with scenarios
@@ -12,6 +12,46 @@ fn Crew.expect_only_outdated(self, id: Str) {
   gaps = @gaps()
   expect gaps.int_at("gaps.size") == 1 and gaps.text_at("gaps.0.id") == id
   expect gaps.json_at("gaps.0.outdated") == "true"
+}
+
+test "deletions hold a card back only while the lead is searching for them" {
+  with_server(() => {
+    crew = new_crew()
+    card = crew.store_card("A1", [picture(1, 0), picture(3, 10)])
+    expect crew.is_safe(card)
+    _ = crew.search()
+    expect not crew.is_safe(card)
+  })
+}
+
+test "a search still holds its card after one of its frames has turned up" {
+  with_server(() => {
+    crew = new_crew()
+    card = crew.store_card("A1", [picture(1, 0), picture(50, 60)])
+    _ = crew.search()
+    _ = crew.list_card("mirror", [picture(1, 0), picture(2, 1), picture(50, 60)])
+    expect not crew.is_safe(card)
+  })
+}
+
+test "a search outlasts its gap, even if the card arrives meanwhile" {
+  with_server(() => {
+    crew = new_crew()
+    card = crew.store_card("A1", [picture(1, 0), picture(9, 60)])
+    path = "{crew.path}/gaps/{crew.gaps().text_at("gaps.0.id")}/review"
+    replies = simulate(only: [], () => tasks.map_index(2, i => {
+      if i == 0 { return crew.lead.put(path, `{"verdict":"searching"}`) }
+      crew.photographer.post("{crew.path}/cards", listing("A2", [picture(2, 5)]))
+    }))
+
+    if replies[0].status() == 404 { return }
+    kill()
+    start([])
+    gaps = crew.gaps()
+    expect gaps.int_at("gaps.0.missing_frames") == 6 and gaps.json_at("gaps.0.outdated") == "false"
+    expect gaps.int_at("gaps.1.missing_frames") == 7 and gaps.json_at("gaps.1.outdated") == "true"
+    expect not crew.is_safe(card)
+  })
 }
 
 test "a search goes on when a few of its frames make the rollover look like a reset" {
@@ -147,6 +187,19 @@ test "a search holds a card that's listed again with its label typed differently
   })
 }
 
+test "a search holds a card that's listed again under another camera's name" {
+  with_server(() => {
+    (crew, files) = (new_crew(), [picture(1, 0), picture(9, 60)])
+    wrong = crew.store_card("A1", files)
+    _ = crew.search()
+    crew.withdraw(wrong)
+    expect not crew.is_safe(crew.list_card("A1", files.map(file => Picture {
+      ..file,
+      camera: "Z9",
+    })))
+  })
+}
+
 test "a search holds a card that's listed again in another case, and under another camera" {
   with_server(() => {
     crew = new_crew()
@@ -179,6 +232,66 @@ test "a card that's listed again under a wholly new label is a new card to a sea
     _ = crew.search()
     crew.withdraw(first)
     expect crew.is_safe(crew.store_card("B7", raw(with_hole("R5"))[..8]))
+  })
+}
+
+// How another card's times compare with those of the first.
+type Times = same | rounded | other_zone
+
+type Change =
+  | list(has_frame: [Bool; 6], times: Times)
+  | withdraw_newest
+  | list_first_again
+  | set_last_counter
+
+type Changes = List<Change> where it.size <= 8
+data Later { path: Text, counters: List<Int>, times: Times }
+
+fn frame_at(counter: Int, times: Times) -> Picture {
+  shift = match times {
+    :same => 0
+    :rounded => -1
+    :other_zone => -3_600
+  }
+
+  Picture { ..picture(counter, 10 * counter + 1 + shift), contents: "frame {counter}" }
+}
+
+test "a search holds its card until every frame is found or the lead ends it" (changes: Changes) {
+  with_server(() => {
+    (crew, ends) = (new_crew(), [frame_at(1, :same), frame_at(6, :same)])
+    var card = crew.store_card("A1", ends), later = List<Later>()
+    id = crew.search()
+
+    for at, change in changes {
+      match change {
+        :list(has_frame, times) => {
+          counters = [1, 2, 3, 4, 5, 6].filter(counter => has_frame[counter - 1])
+          if counters.is_empty() { continue }
+          path = crew.list_card("{at}", counters.map(counter => frame_at(counter, times)))
+          later.push(Later { path, counters, times })
+        }
+        :withdraw_newest => if later.pop() is some(newest) { crew.withdraw(newest.path) }
+        :list_first_again => {
+          crew.withdraw(card)
+          card = crew.list_card("A1", ends)
+        }
+        :set_last_counter => {
+          expect crew.lead.put("{crew.path}/cameras/R5-001", `{"last_counter":999}`).status() == 204
+        }
+      }
+
+      // A card from another time zone may leave the lead to end the search.
+      is_found = [2, 3, 4, 5].all(counter => later.any(one => one.counters.has(counter)))
+      if is_found and later.any(one => one.times is :other_zone) { continue }
+      expect crew.is_safe(card) == is_found
+      expect crew.gaps("?open=true").contains(id) == not is_found
+    }
+
+    // Whatever has become of its gap, the lead can end it.
+    if crew.gaps().contains(id) { crew.review(id, "lost") }
+    expect not crew.gaps("?open=true").contains(id)
+    if not later.any(one => one.times is :other_zone) { expect crew.is_safe(card) }
   })
 }
 
