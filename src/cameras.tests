@@ -1,5 +1,5 @@
 import server/scenarios
-import ./helpers { emptied, new_crew, picture, Picture, pictures, with_server }
+import ./helpers { emptied, new_crew, picture, Picture, pictures, r5, with_server }
 
 with scenarios
 
@@ -33,6 +33,19 @@ test "a camera's sequence runs through a rollover, a mirrored card and a reset" 
   })
 }
 
+test "a camera's frames come in pages, and a page's first frame has its step" {
+  with_server(() => {
+    crew = new_crew()
+    _ = crew.store_card("A1", [1, 4, 7, 200].flat_map(counter => r5(counter, counter)))
+    path = "{crew.path}/cameras/R5/frames"
+    expect crew.lead.get("{path}?limit=3").int_at("next") == 3
+
+    last = crew.lead.get("{path}?from=3")
+    expect last.int_at("frames.size") == 1 and last.int_at("frames.0.counter") == 200
+    expect last.json_at("frames.0.step") == `{"turn":"onward","missing_frames":192}`
+  })
+}
+
 test "the lead can say where a camera rolls over" {
   with_server(() => {
     crew = new_crew()
@@ -45,6 +58,47 @@ test "the lead can say where a camera rolls over" {
     expect crew.lead.put("{camera}x", `{"last_counter":9900}`).status() == 404
     expect crew.lead.put(camera, `{"last_counter":9900}`).status() == 204
     expect crew.lead.get("{crew.path}/cameras").int_at("cameras.0.missing_frames") == 0
+  })
+}
+
+test "a camera that gets to exactly 999 rolls over there, until the lead says otherwise" {
+  with_server(() => {
+    crew = new_crew()
+    cards = [
+      crew.store_card("A1", pictures(980, 999)),
+      crew.store_card("A3", pictures(1, 20, 3_600)),
+    ]
+
+    counts = ["last_counter", "rollovers", "resets"]
+    expect counts.map(name => crew.count(name)) == [999, 1, 0]
+    expect crew.gaps().int_at("gaps.size") == 0 and cards.all(card => crew.is_safe(card))
+
+    expect crew.lead.put("{crew.path}/cameras/R5-001", `{"last_counter":9999}`).status() == 204
+    expect counts.map(name => crew.count(name)) == [9_999, 0, 1]
+    gaps = crew.gaps()
+    expect gaps.int_at("gaps.size") == 1 and gaps.text_at("gaps.0.kind") == "reset_after_pause"
+    expect gaps.int_at("gaps.0.missing_frames") == 0 and cards.all(card => crew.waits(card))
+  })
+}
+
+test "the lead's last counter is ignored while a current listing goes past it" {
+  with_server(() => {
+    crew = new_crew()
+    a1 = crew.store_card("A1", pictures(9_881, 9_900))
+    a3 = crew.store_card("A3", pictures(1, 20, 300))
+    expect crew.lead.put("{crew.path}/cameras/R5-001", `{"last_counter":9900}`).status() == 204
+    expect crew.gaps().int_at("gaps.size") == 0
+
+    a2 = crew.store_card("A2", [picture(9_901, 60)])
+    gaps = crew.gaps()
+    expect gaps.int_at("gaps.size") == 1 and gaps.text_at("gaps.0.kind") == "missing_card"
+    facts = ["before.counter", "after.counter", "missing_frames"]
+    expect facts.map(name => gaps.int_at("gaps.0.{name}")) == [9_901, 1, 98]
+    expect crew.count("last_counter") == 9_999
+    expect crew.waits(a2) and crew.waits(a3) and crew.is_safe(a1)
+
+    crew.withdraw(a2)
+    expect crew.count("last_counter") == 9_900 and crew.gaps().int_at("gaps.size") == 0
   })
 }
 

@@ -45,6 +45,24 @@ test "deletions are told apart from a missing card, whose gap closes when it's f
   })
 }
 
+test "gaps come in pages, with or without a filter" {
+  with_server(() => {
+    crew = new_crew()
+    _ = crew.store_card("A1", [1, 4, 7, 200].flat_map(counter => r5(counter, counter)))
+    first = crew.gaps("?limit=2")
+    expect first.int_at("gaps.size") == 2 and first.int_at("next") == 2
+    expect [0, 1].all(i => first.int_at("gaps.{i}.missing_frames") == 2)
+
+    for query in ["?limit=2&from=2", "?kind=missing_card&limit=1"] {
+      last = crew.gaps(query)
+      expect last.int_at("gaps.size") == 1 and last.int_at("gaps.0.missing_frames") == 192
+      expect last.json_at("next") == "null"
+    }
+
+    for limit in [0, 1_001] { expect crew.gaps("?limit={limit}").status() == 400 }
+  })
+}
+
 test "only the lead reviews a gap, and the review is kept" {
   with_server(() => {
     crew = new_crew()

@@ -1,4 +1,7 @@
 // These tests follow the roll to the cards that it holds back.
+import codec
+import json
+import sha256
 import server/scenarios { power_loss, start }
 import ./helpers { Crew, entry, from_camera, new_crew, Picture, r5, raw, with_server }
 
@@ -132,6 +135,28 @@ test "a card from the wrong camera waits, with the cards of the camera that was 
 
     _ = crew.enter([entry("A2", "Z9")])
     expect crew.is_roll_complete() and cards.all(card => crew.is_safe(card))
+  })
+}
+
+test "a card with no pictures is only in if its entry names no camera" {
+  with_server(() => {
+    (crew, catalog) = (new_crew(), "a catalog")
+    file = json.object()
+      .put("name", "R5.CTG")
+      .put("length", catalog.size)
+      .put("sha256", codec.hex(sha256.sha256(catalog)))
+      .finish()
+    id = crew.lead.post("{crew.path}/cards", `{"label":"A1","files":[` + file + "]}").text_at("id")
+    a1 = "{crew.path}/cards/{id}"
+    expect crew.lead.get("{crew.path}/cameras").int_at("cameras.size") == 0
+    expect crew.gaps().int_at("gaps.size") == 0 and not crew.is_safe(a1)
+    expect crew.upload(a1, 0, catalog).status() == 204 and crew.is_safe(a1)
+
+    _ = crew.enter([entry("A1", "R5")])
+    expect crew.statuses() == ["wrong_camera"] and crew.waiting([a1]) == [1]
+    expect not crew.is_safe(a1)
+    _ = crew.enter([entry("A1", none)])
+    expect crew.statuses() == ["in"] and crew.is_safe(a1)
   })
 }
 

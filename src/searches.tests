@@ -54,6 +54,45 @@ test "a search outlasts its gap, even if the card arrives meanwhile" {
   })
 }
 
+test "a gap comes back with its review once the card that filled it is withdrawn" {
+  verdict = each("searching", "lost")
+  with_server(() => {
+    crew = new_crew()
+    beside = [crew.store_card("A1", r5(1, 20)), crew.store_card("A3", r5(41, 60))]
+    id = crew.gaps().text_at("gaps.0.id")
+    crew.review(id, verdict)
+    a2 = crew.list_card("A2", r5(21, 40))
+    expect crew.gaps().int_at("gaps.size") == 0
+    expect beside.all(card => crew.is_safe(card)) and not crew.is_safe(a2)
+
+    crew.withdraw(a2)
+    gaps = crew.gaps()
+    expect gaps.int_at("gaps.size") == 1 and gaps.text_at("gaps.0.id") == id
+    expect gaps.text_at("gaps.0.review.verdict") == verdict
+    expect gaps.json_at("gaps.0.outdated") == "false"
+    expect beside.all(card => if verdict == "lost" { crew.is_safe(card) } else { crew.waits(card) })
+  })
+}
+
+test "an outdated search is settled just once, and leaves what's still missing unreviewed" {
+  with_server(() => {
+    crew = new_crew()
+    (a1, a3) = (crew.store_card("A1", r5(1, 20)), crew.store_card("A3", r5(41, 60)))
+    id = crew.search()
+    a2 = crew.store_card("A2", r5(21, 25))
+    gaps = crew.gaps()
+    expect gaps.int_at("gaps.size") == 2 and gaps.int_at("gaps.0.missing_frames") == 15
+    expect gaps.int_at("gaps.1.missing_frames") == 20 and gaps.json_at("gaps.1.outdated") == "true"
+    expect [a1, a2, a3].all(card => crew.waits(card))
+
+    crew.review(id, "lost")
+    expect crew.lead.put("{crew.path}/gaps/{id}/review", `{"verdict":"lost"}`).status() == 404
+    crew.expect_one_missing_card(before: 25, after: 41)
+    expect not crew.gaps().contains("verdict")
+    expect crew.waits(a2) and crew.waits(a3) and crew.is_safe(a1)
+  })
+}
+
 test "a search goes on when a few of its frames make the rollover look like a reset" {
   with_server(() => {
     crew = new_crew()
@@ -139,6 +178,26 @@ test "a search holds just the cards with its own empty frames, even once an end 
     expect crew.waits(failing) and others.all(card => crew.is_safe(card))
     crew.withdraw(a1)
     expect crew.waits(failing) and others.all(card => crew.is_safe(card))
+  })
+}
+
+test "a search holds the label that a failing card was withdrawn under, and not its earlier one" {
+  with_server(() => {
+    crew = new_crew()
+    (a1, a3) = (crew.store_card("A1", r5(1, 20)), crew.store_card("A3", r5(41, 60)))
+    _ = crew.search()
+    failing = crew.store_card("A2", emptied(r5(21, 40)))
+    expect crew.correct(failing, "B2").status() == 204
+    crew.withdraw(failing)
+    b2 = crew.store_card("b2", from_camera("Z9", 1, 5))
+    a2 = crew.store_card("A2", from_camera("Z9", 6, 10))
+    kill()
+    start([])
+    expect [a1, a3, b2].all(card => crew.waits(card)) and crew.is_safe(a2)
+
+    m2 = crew.store_card("M2", r5(21, 40))
+    expect crew.gaps().int_at("gaps.size") == 0
+    expect [a1, a3, b2, a2, m2].all(card => crew.is_safe(card))
   })
 }
 
