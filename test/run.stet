@@ -40,6 +40,11 @@ fn start() -> exec.Child {
   server
 }
 
+fn kill_and_restart(edit server: exec.Child) {
+  _ = exec.stop(server, :kill, 0s)
+  server = start()
+}
+
 fn new_wedding(api: web.Client) -> Text {
   api.post_json<Made>("/weddings", `{"name":"Kim and Lee"}`).id
 }
@@ -48,8 +53,113 @@ fn list_card(api: web.Client, wedding: Str, listing: Listing) -> Text {
   api.post_json<Made>("/weddings/{wedding}/cards", json.encode(listing)).id
 }
 
+// Stores a file of 100 MiB, and then loses it from the disk.
+fn try_large_file(api: web.Client, edit server: exec.Child) {
+  wedding = new_wedding(api)
+  raw = List.filled_by(100 << 20, i => u8(i % 251))
+  file = File { name: "A.CR3", length: raw.size, sha256: codec.hex(sha256.sha256(raw)), shot: none }
+  card = list_card(api, wedding, Listing { label: "A1", files: [file] })
+  upload = web.Request { method: "PUT", body: :bytes("application/octet-stream", raw) }
+  _ = api.request("/weddings/{wedding}/cards/{card}/files/0", upload)
+
+  // The file is really on the disk.
+  kill_and_restart(edit server)
+  if not api.get_json<Card>("/weddings/{wedding}/cards/{card}").safe_to_erase {
+    panic("the card isn't safe to erase")
+  }
+
+  fetch = web.Request { max_body: raw.size }
+  if api.request("/weddings/{wedding}/cards/{card}/files/0", fetch).body != raw {
+    panic("the file came back changed")
+  }
+
+  // Once it has failed to come back, even a kill doesn't make its card safe.
+  for name in io.list_names("data/blobs") {
+    if not name.starts_with("-") { io.remove("data/blobs/{name}") }
+  }
+
+  _ = api.request("/weddings/{wedding}/cards/{card}/files/0", fetch) catch _ {}
+  kill_and_restart(edit server)
+  if api.get_json<Card>("/weddings/{wedding}/cards/{card}").safe_to_erase {
+    panic("the card is safe to erase, though its file is lost")
+  }
+}
+
+// A wedding of 200,000 files. `cards` has its cards' ids.
+data Largest { id: Text, cards: List<Text>, camera_count: Int }
+
+// Its files have the longest names, and a gap after nearly every one. The counter moves by `step`,
+// and one that keeps falling is the most work to put in order.
+fn list_largest_wedding(api: web.Client, card_count: Int, camera_count: Int, step: Int) -> Largest {
+  (wedding, files_each) = (new_wedding(api), 200_000 / card_count)
+  began = Clock.monotonic()
+  var ids = List<Text>()
+  for card in 0..card_count {
+    files = List.filled_by(files_each, i => {
+      n = card * files_each + i
+      shot = Shot {
+        camera: (n % camera_count).zero_pad(200),
+        captured_at: Moment.epoch() + n * 1s,
+        counter: (step * n).floor_mod(9_999) + 1,
+      }
+
+      File { name: n.zero_pad(255), length: 256 << 30, sha256: n.zero_pad(64), shot }
+    })
+
+    ids.push(list_card(api, wedding, Listing { label: card.zero_pad(200), files }))
+  }
+
+  Console.print("{card_count} cards, {camera_count} cameras: {Clock.monotonic() - began} to list")
+  Largest { id: wedding, cards: ids, camera_count }
+}
+
+fn try_cameras_and_gaps(api: web.Client, largest: Largest) {
+  (wedding, camera_count) = (largest.id, largest.camera_count)
+  began = Clock.monotonic()
+  cards = api.get_json<Cards>("/weddings/{wedding}/cards").cards
+  if cards.sum(card => card.files_to_upload) != 200_000 { panic("files went uncounted") }
+
+  camera = 0.zero_pad(200)
+  _ = api.get("/weddings/{wedding}/cameras?limit=1000")
+  _ = api.get("/weddings/{wedding}/cameras/{camera}/frames?limit=1000")
+  setting = web.Request { method: "PUT", body: :json(`{"last_counter":9999}`) }
+  _ = api.request("/weddings/{wedding}/cameras/{camera}", setting)
+
+  gaps = api.get_json<Gaps>("/weddings/{wedding}/gaps?limit=1000").gaps
+  if gaps.size != if camera_count == 1 { 1_000 } else { 0 } { panic("the gaps are wrong") }
+  if gaps.last() is some(gap) {
+    review = web.Request { method: "PUT", body: :json(`{"verdict":"deleted"}`) }
+    _ = api.request("/weddings/{wedding}/gaps/{gap.id}/review", review)
+  }
+
+  Console.print("  and {Clock.monotonic() - began} for the other routes")
+}
+
+// Enters a full roll of cards that aren't in, each from one of the last cameras to be listed.
+fn try_outstanding_roll(api: web.Client, largest: Largest) {
+  (wedding, card_count, camera_count) = (largest.id, largest.cards.size, largest.camera_count)
+  entries = List.filled_by(1_000, i => NewEntry {
+    label: (1_000 + i).zero_pad(200),
+    holder: i.zero_pad(200),
+    camera: (camera_count - 1 - i % camera_count).zero_pad(200),
+  })
+
+  began = Clock.monotonic()
+  verdict = web.Request { method: "PUT", body: :json(`{"verdict":"lost"}`) }
+  _ = api.request("/weddings/{wedding}/roll/{enter(api, wedding, entries).cards[0].id}", verdict)
+  _ = api.get("/weddings/{wedding}/roll")
+  held = api.get_json<Cards>("/weddings/{wedding}/cards").cards
+  if held.sum(card => card.waiting_for_cards)
+      != 999 * if camera_count == 1 { card_count } else { 1 } {
+    panic("the wrong cards are held")
+  }
+
+  Console.print("  and {Clock.monotonic() - began} for the roll, and the cards that it holds")
+}
+
 // Corrects each of the first four cards twice.
-fn try_corrections(api: web.Client, wedding: Str, ids: [Text]) {
+fn try_corrections(api: web.Client, largest: Largest) {
+  (wedding, ids) = (largest.id, largest.cards)
   var slowest = 0s
   for prefix in ["x", "y"] {
     for card, id in ids[..4] {
@@ -69,67 +179,6 @@ fn try_corrections(api: web.Client, wedding: Str, ids: [Text]) {
   }
 
   Console.print("  and {slowest} for the slowest correction")
-}
-
-// Lists 200,000 files with the longest names, and with a gap after nearly every one. The counter
-// moves by `step`, and one that keeps falling is the most work to put in order.
-fn try_largest_wedding(api: web.Client, card_count: Int, camera_count: Int, step: Int) {
-  (wedding, files_each) = (new_wedding(api), 200_000 / card_count)
-  var began = Clock.monotonic(), ids = List<Text>()
-  for card in 0..card_count {
-    files = List.filled_by(files_each, i => {
-      n = card * files_each + i
-      shot = Shot {
-        camera: (n % camera_count).zero_pad(200),
-        captured_at: Moment.epoch() + n * 1s,
-        counter: (step * n).floor_mod(9_999) + 1,
-      }
-
-      File { name: n.zero_pad(255), length: 256 << 30, sha256: n.zero_pad(64), shot }
-    })
-
-    ids.push(list_card(api, wedding, Listing { label: card.zero_pad(200), files }))
-  }
-
-  Console.print("{card_count} cards, {camera_count} cameras: {Clock.monotonic() - began} to list")
-  began = Clock.monotonic()
-  cards = api.get_json<Cards>("/weddings/{wedding}/cards").cards
-  if cards.sum(card => card.files_to_upload) != 200_000 { panic("files went uncounted") }
-
-  camera = 0.zero_pad(200)
-  _ = api.get("/weddings/{wedding}/cameras?limit=1000")
-  _ = api.get("/weddings/{wedding}/cameras/{camera}/frames?limit=1000")
-  setting = web.Request { method: "PUT", body: :json(`{"last_counter":9999}`) }
-  _ = api.request("/weddings/{wedding}/cameras/{camera}", setting)
-
-  gaps = api.get_json<Gaps>("/weddings/{wedding}/gaps?limit=1000").gaps
-  if gaps.size != if camera_count == 1 { 1_000 } else { 0 } { panic("the gaps are wrong") }
-  if gaps.last() is some(gap) {
-    review = web.Request { method: "PUT", body: :json(`{"verdict":"deleted"}`) }
-    _ = api.request("/weddings/{wedding}/gaps/{gap.id}/review", review)
-  }
-
-  Console.print("  and {Clock.monotonic() - began} for the other routes")
-
-  // A full roll of cards that aren't in, each from one of the last cameras to be listed.
-  entries = List.filled_by(1_000, i => NewEntry {
-    label: (1_000 + i).zero_pad(200),
-    holder: i.zero_pad(200),
-    camera: (camera_count - 1 - i % camera_count).zero_pad(200),
-  })
-
-  began = Clock.monotonic()
-  verdict = web.Request { method: "PUT", body: :json(`{"verdict":"lost"}`) }
-  _ = api.request("/weddings/{wedding}/roll/{enter(api, wedding, entries).cards[0].id}", verdict)
-  _ = api.get("/weddings/{wedding}/roll")
-  held = api.get_json<Cards>("/weddings/{wedding}/cards").cards
-  if held.sum(card => card.waiting_for_cards)
-      != 999 * if camera_count == 1 { card_count } else { 1 } {
-    panic("the wrong cards are held")
-  }
-
-  Console.print("  and {Clock.monotonic() - began} for the roll, and the cards that it holds")
-  try_corrections(api, wedding, ids)
 }
 
 fn enter(api: web.Client, wedding: Str, cards: [NewEntry]) -> Roll {
@@ -214,40 +263,14 @@ fn main() {
   token = api.post_json<Joined>("/join", `{"name":"ann","password":"a long password"}`).token
   api.auth = web.bearer_from_secret(copy token, url)
 
-  wedding = new_wedding(api)
-  raw = List.filled_by(100 << 20, i => u8(i % 251))
-  file = File { name: "A.CR3", length: raw.size, sha256: codec.hex(sha256.sha256(raw)), shot: none }
-  card = list_card(api, wedding, Listing { label: "A1", files: [file] })
-  upload = web.Request { method: "PUT", body: :bytes("application/octet-stream", raw) }
-  _ = api.request("/weddings/{wedding}/cards/{card}/files/0", upload)
-
-  // The file is really on the disk.
-  _ = exec.stop(server, :kill, 0s)
-  server = start()
-  if not api.get_json<Card>("/weddings/{wedding}/cards/{card}").safe_to_erase {
-    panic("the card isn't safe to erase")
+  try_large_file(api, edit server)
+  for (card_count, camera_count, step) in [(4, 1, 2), (4, 1, -2), (1_000, 200_000, 2)] {
+    largest = list_largest_wedding(api, card_count, camera_count, step)
+    try_cameras_and_gaps(api, largest)
+    try_outstanding_roll(api, largest)
+    try_corrections(api, largest)
   }
 
-  fetch = web.Request { max_body: raw.size }
-  if api.request("/weddings/{wedding}/cards/{card}/files/0", fetch).body != raw {
-    panic("the file came back changed")
-  }
-
-  // Once it has failed to come back, even a kill doesn't make its card safe.
-  for name in io.list_names("data/blobs") {
-    if not name.starts_with("-") { io.remove("data/blobs/{name}") }
-  }
-
-  _ = api.request("/weddings/{wedding}/cards/{card}/files/0", fetch) catch _ {}
-  _ = exec.stop(server, :kill, 0s)
-  server = start()
-  if api.get_json<Card>("/weddings/{wedding}/cards/{card}").safe_to_erase {
-    panic("the card is safe to erase, though its file is lost")
-  }
-
-  try_largest_wedding(api, card_count: 4, camera_count: 1, step: 2)
-  try_largest_wedding(api, card_count: 4, camera_count: 1, step: -2)
-  try_largest_wedding(api, card_count: 1_000, camera_count: 200_000, step: 2)
   try_full_roll(api)
   try_largest_search(api)
   if exec.stop(server, :term, 30s) is not :exited(0) { panic("the server didn't stop cleanly") }
