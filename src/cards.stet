@@ -15,8 +15,8 @@ import ./paging
 import ./roll
 import ./roll_call
 import ./state {
-  Card, database, FileName, is_label_free, Length, ListedFile, max_files_per_wedding, Name, Shot,
-  State, with_label,
+  CameraName, Card, database, FileName, is_label_free, Length, ListedFile, max_files_per_wedding,
+  Name, Shot, State, with_label,
 }
 import ./survey
 import ./uploads
@@ -44,18 +44,6 @@ type Hex = Text where state.is_checksum(it.lower_ascii()), "must be 64 hexadecim
 // An offset can take a time outside the years that a reply can show.
 type CaptureTime = Moment
   where time.min_millis <= it.ms() <= time.max_millis, "must be in the years 0 to 9999"
-
-pub type CameraName = Name
-  where fits_in_path(state.camera_name(it)),
-    "can't have a control character, or a part that's . or .."
-
-const part_separators = ascii_set("/\\;")
-
-// The routes for a camera have its name in their paths, and the server refuses any other path.
-fn fits_in_path(name: Str) -> Bool {
-  name.bytes.all(byte => byte is not 0..=31 | 127)
-    and not name.split_in(part_separators).any(part => part is "." | "..")
-}
 
 data NewShot { camera: CameraName, captured_at: CaptureTime, counter: Counter }
 data NewFile { name: FileName, length: Length, sha256: Hex, shot: NewShot? }

@@ -6,9 +6,8 @@ import server/http { Request, Response, SignedIn }
 import server/private_rows { Private }
 import server/verbs { Verbs }
 import ./access { Viewer }
-import ./cards { CameraName }
 import ./roll_call { Listing, Status }
-import ./state { camera_name, database, Entry, Excuse, Name, Note, RollVerdict, State }
+import ./state { camera_name, CameraName, database, Entry, Excuse, Name, Note, RollVerdict, State }
 
 const max_entries = 1_000
 

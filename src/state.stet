@@ -35,6 +35,17 @@ pub fn is_checksum(text: Str) -> Bool {
 // Two spellings of one camera would split its sequence, and tools differ in padding and case.
 pub fn camera_name(as_sent: Str) -> Text { as_sent.trim().upper_ascii() }
 
+pub type CameraName = Name
+  where fits_in_path(camera_name(it)), "can't have a control character, or a part that's . or .."
+
+const part_separators = ascii_set("/\\;")
+
+// The routes for a camera have its name in their paths, and the server refuses any other path.
+fn fits_in_path(name: Str) -> Bool {
+  name.bytes.all(byte => byte is not 0..=31 | 127)
+    and not name.split_in(part_separators).any(part => part is "." | "..")
+}
+
 pub data Shot { camera: Text, captured_at: Moment, counter: Counter }
 
 // A file that isn't a picture, such as a camera's catalog, has no shot.
