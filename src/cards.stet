@@ -11,6 +11,7 @@ import ./corrections
 import ./counters { Counter }
 import ./damage
 import ./erasing { CardReport }
+import ./labels
 import ./paging
 import ./roll
 import ./roll_call
@@ -86,11 +87,11 @@ fn check_label_is_free(state: State, viewer: Viewer, id: Str, label: Str) {
     is_label_free(state, viewer.key(id), unicode.name_key(label))
   }
 
-  label_key = unicode.name_key(label)
+  label_key = labels.key(label)
   for row in state.cards.all().under(viewer.wedding()) {
     if row.key().1 == id or state.withdrawals.has(row.key()) { continue }
     stored = row.value()
-    if unicode.name_key(viewer.open(stored).label) == label_key {
+    if labels.key(viewer.open(stored).label) == label_key {
       fail error.conflict("another card has that label", code: "label_taken")
     }
   }
@@ -154,7 +155,7 @@ data Cards is Json { cards: List<CardReport> }
 fn list(caller: SignedIn<Text>, request: Request, wedding: Str) -> Cards {
   damage.read(request, state => {
     viewer = access.viewer_for(state, caller, wedding, :see_cards)
-    held = erasing.held_labels(survey.findings(state, viewer))
+    held = erasing.held_keys(survey.findings(state, viewer))
     holds = roll_call.holds(state, viewer)
     var cards = List<CardReport>()
     for row in state.cards.all().under(wedding) {
@@ -170,7 +171,7 @@ fn show(caller: SignedIn<Text>, request: Request, wedding: Str, card: Str) -> Ca
   damage.read(request, state => {
     viewer = access.viewer_for(state, caller, wedding, :see_cards)
     row = error.found(state.cards.get(viewer.key(card)))
-    held = erasing.held_labels(survey.findings(state, viewer))
+    held = erasing.held_keys(survey.findings(state, viewer))
     erasing.report(state, viewer, card, viewer.open(row), held, roll_call.holds(state, viewer))
   })
 }

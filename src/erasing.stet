@@ -2,6 +2,7 @@
 import json { Json }
 import unicode
 import ./access { Viewer }
+import ./labels
 import ./roll_call { Hold }
 import ./state { Card, ListedFile, State }
 import ./survey { Finding }
@@ -43,7 +44,7 @@ pub fn report(
   proved require state.cards.row(viewer.key(id)) is some(row)
     and viewer.sees(row) is some(stored)
     and identical(stored, card)
-  proved require held == held_labels(survey.findings(state, viewer))
+  proved require held == held_keys(survey.findings(state, viewer))
   proved require roll_call.are_all_holds(holds, state, viewer)
 
   spec is_all_stored = every listed in card.files { is_stored(state, viewer, listed) }
@@ -60,7 +61,7 @@ pub fn report(
   claim if result.safe_to_erase { roll_call.is_free(state, viewer, card) }
 
   withdrawn = state.withdrawals.has(viewer.key(id))
-  waiting_for_lead = held.has(unicode.name_key(card.label)) and not withdrawn
+  waiting_for_lead = held.has(labels.key(card.label)) and not withdrawn
   waiting_for_cards = if withdrawn { 0 } else { roll_call.count_holding(holds, card) }
   is_waiting = waiting_for_lead or waiting_for_cards > 0
   files_to_upload = count_unstored(state, viewer, card.files)
@@ -89,10 +90,9 @@ fn count_unstored(state: State, viewer: Viewer, files: [ListedFile]) -> Size {
   count
 }
 
-// Returns the labels of the cards that have to wait for the lead, each as its `name_key`. The
-// missing frames may be on a card beside their gap, in a folder that its listing skipped, or
-// deleted but still recoverable.
-pub fn held_labels(findings: [Finding]) -> Set<Text> {
+// Returns the `labels.key` of each card that has to wait for the lead. The missing frames may be on
+// a card beside their gap, in a folder that its listing skipped, or deleted but still recoverable.
+pub fn held_keys(findings: [Finding]) -> Set<Text> {
   claim every key: Text {
     result.has(key) == any finding in findings { holds_back(finding, key) }
   }
@@ -114,10 +114,10 @@ pub fn held_labels(findings: [Finding]) -> Set<Text> {
   held
 }
 
-fn keys_of(labels: [Text]) -> List<Text> {
-  claim every key: Text { result.has(key) == is_among(key, labels) }
+fn keys_of(cards: [Text]) -> List<Text> {
+  claim every key: Text { result.has(key) == is_among(key, cards) }
 
-  labels.map(label => unicode.name_key(label))
+  cards.map(label => labels.key(label))
 }
 
 spec fn holds_back(finding: Finding, key: Text) -> Bool {

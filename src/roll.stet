@@ -1,11 +1,11 @@
 // The routes for the roll of the cards that went out.
 import error
 import json { Json }
-import unicode
 import server/http { Request, Response, SignedIn }
 import server/private_rows { Private }
 import server/verbs { Verbs }
 import ./access { Viewer }
+import ./labels
 import ./roll_call { Listing, Status }
 import ./state { camera_name, CameraName, database, Entry, Excuse, Name, Note, RollVerdict, State }
 
@@ -34,7 +34,7 @@ data RollView is Json { cards: List<EntryView>, not_on_roll: List<Text>, complet
 fn view(state: State, viewer: Viewer) -> RollView {
   listings = roll_call.listings(state, viewer)
   views = roll_call.entries(state, viewer).map(((id, entry)) => entry_view(id, entry, listings))
-  label_keys = Set.of(views.map(entry => unicode.name_key(entry.label)))
+  label_keys = Set.of(views.map(entry => labels.key(entry.label)))
   var not_on_roll = List<Text>()
   for one in listings {
     if one.is_current and not label_keys.has(one.label_key) { not_on_roll.push(one.label) }
@@ -57,7 +57,7 @@ type NewEntries = List<NewEntry>
     "must have one or more cards, with different labels"
 
 fn has_different_labels(entries: [NewEntry]) -> Bool {
-  Set.of(entries.map(entry => unicode.name_key(entry.label))).size == entries.size
+  Set.of(entries.map(entry => labels.key(entry.label))).size == entries.size
 }
 
 data NewCards is Json { cards: NewEntries }
@@ -66,11 +66,11 @@ fn enter(caller: SignedIn<Text>, request: Request, wedding: Str, new: NewCards) 
   database.write(request, caller, (state, tx) => {
     viewer = access.writer_for(state, tx, wedding, :manage)
     ids = Map.of(roll_call.entries(state, viewer), ((id, entry)) => {
-      (unicode.name_key(entry.label), id)
+      (labels.key(entry.label), id)
     })
 
     for NewEntry { label, holder, camera } in new.cards {
-      id = ids.get(unicode.name_key(label)) else tx.new_id()
+      id = ids.get(labels.key(label)) else tx.new_id()
       entry = Entry { label, holder, camera: camera.map(name => camera_name(name)) }
       state.roll.put(viewer.key(id), Private(wedding, entry))
       if state.roll.count_under(wedding) > max_entries {
@@ -111,9 +111,9 @@ fn give_verdict(
 pub fn end_verdicts(edit state: State, viewer: Viewer, old_label: Str, new_label: Str) {
   claim identical(state, State { ..old state, roll: state.roll })
 
-  label_keys = [unicode.name_key(old_label), unicode.name_key(new_label)]
+  label_keys = [labels.key(old_label), labels.key(new_label)]
   for (id, entry) in roll_call.entries(state, viewer) {
-    if entry.excuse is not none and label_keys.has(unicode.name_key(entry.label)) {
+    if entry.excuse is not none and label_keys.has(labels.key(entry.label)) {
       state.roll.put(viewer.key(id), Private(viewer.wedding(), Entry { ..entry, excuse: none }))
     }
   }

@@ -6,6 +6,7 @@ import json { Json }
 import unicode
 import server/private_rows { Private }
 import ./access { Viewer }
+import ./labels
 import ./state { Card, Entry, State }
 
 // What the roll needs to know of a card's listing.
@@ -21,7 +22,7 @@ pub fn listings(state: State, viewer: Viewer) -> List<Listing> {
 }
 
 fn listing_of(id: Str, card: Card, is_current: Bool) -> Listing {
-  label_key = unicode.name_key(card.label)
+  label_key = labels.key(card.label)
   Listing { id, label: card.label, label_key, cameras: cameras_on(card), is_current }
 }
 
@@ -52,7 +53,7 @@ pub table Status | is_outstanding: Bool {
 pub Status is Json { handed_in as "in" }
 
 pub fn status(entry: Entry, all_listings: [Listing]) -> Status {
-  label_key = unicode.name_key(entry.label)
+  label_key = labels.key(entry.label)
   if all_listings.any(one => one.is_current and one.label_key == label_key) {
     camera = entry.camera else return :handed_in
     has_camera = all_listings.any(one => {
@@ -109,7 +110,7 @@ fn hold_of(entry: Entry, all_listings: [Listing]) -> Hold {
   if not status(entry, all_listings).is_outstanding { return :no_card }
   if entry.camera is some(camera)
       and all_listings.any(one => one.is_current and one.cameras.has(camera)) {
-    return :camera_and_label(camera, unicode.name_key(entry.label))
+    return :camera_and_label(camera, labels.key(entry.label))
   }
 
   :every_card
@@ -121,7 +122,7 @@ pub fn count_holding(all_holds: [Hold], card: Card) -> Size {
 
   if all_holds.is_empty() { return 0 }
 
-  (cameras, own_key) = (cameras_on(card), unicode.name_key(card.label))
+  (cameras, own_key) = (cameras_on(card), labels.key(card.label))
   all_holds.count(hold => match hold {
     :no_card => false
     :every_card => true

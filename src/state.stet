@@ -7,6 +7,7 @@ import server/saved_state { Tx }
 import server/store
 import ./counters { Counter, LastCounter }
 import ./gaps { Gap }
+import ./labels
 import ./sequence { Sighting }
 
 pub type Name = Text where not it.is_blank() and it.size <= 200, "must be 1 to 200 bytes of text"
@@ -161,7 +162,7 @@ fn is_same_listing(a: Private<Card>, b: Private<Card>) -> Bool {
 // The card's label, in the form that's compared. Only the rules may ask.
 fn label_key(row: Private<Card>) -> Text {
   card = row.read(private_rows.read_as(row.owner)) else panic("a row is open to its owner")
-  unicode.name_key(card.label)
+  labels.key(card.label)
 }
 
 fn has_no_other_with(state: State, key: (Text, Text), wanted: Text) -> Bool {

@@ -64,7 +64,7 @@ fn outcome_of(day: simulated_camera.Camera, seed: u64) -> Outcome {
       counters: finding.gap.missing.flat_map(span => numbers(span.first, span.last)),
       kind: finding.gap.kind,
     }),
-    held: erasing.held_labels(found),
+    held: erasing.held_keys(found),
   }
 }
 
