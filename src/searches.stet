@@ -7,26 +7,37 @@ import ./sequence { Frame, Sighting, time_tolerance }
 import ./state { State }
 import ./timeline { Timeline }
 
-// The files of one frame, on current and withdrawn cards alike. They name their cards by id.
-pub type FrameFiles = List<Sighting>
+// A file that may tie its card to a search. `withdrawn_at` is none if its listing is current.
+pub type Clue { file: Sighting, withdrawn_at: Moment? }
 
-// Returns, by camera, each frame that may be at an end of one of the gaps, or that has an empty
-// file on a withdrawn card.
-pub fn frames_of_note(state: State, viewer: Viewer, gaps: [Gap]) -> Map<Text, List<FrameFiles>> {
+// One camera's clues, grouped by frame.
+pub type Clues = List<List<Clue>>
+
+// Returns, by camera, each file that has the counter of one of the gaps' ends, and each empty file
+// on a withdrawn card.
+pub fn find_clues(state: State, viewer: Viewer, gaps: [Gap]) -> Map<Text, Clues> {
   if gaps.is_empty() { return Map() }
   ends = Set.of(gaps.map(gap => gap.before.counter) + gaps.map(gap => gap.after.counter))
-  var found = Map<Text, List<Sighting>>()
+  var found = Map<Text, List<Clue>>()
   for row in state.cards.all().under(viewer.wedding()) {
-    (stored, is_withdrawn) = (row.value(), state.withdrawals.has(row.key()))
-    for file in viewer.open(stored).files {
+    stored = row.value()
+    card = viewer.open(stored)
+    withdrawn_at = state.withdrawals.get(row.key()).map(time => viewer.open(time))
+    for file in card.files {
       shot = file.shot else continue
-      if ends.has(shot.counter) or (is_withdrawn and file.length == 0) {
-        found.get_or_insert(shot.camera, []).push(file.sighting(shot, row.key().1))
+      if ends.has(shot.counter) or (withdrawn_at is not none and file.length == 0) {
+        clue = Clue { file: file.sighting(shot, card.label), withdrawn_at }
+        found.get_or_insert(shot.camera, []).push(clue)
       }
     }
   }
 
-  Map.of_pairs(found.map((camera, files) => (copy camera, sequence.files_by_frame(files))))
+  var by_camera = Map<Text, Clues>()
+  for camera, clues in take found {
+    by_camera[camera] = sequence.group_by_frame(clues, clue => clue.file)
+  }
+
+  by_camera
 }
 
 // Returns the labels of the cards that have had one of the gap's ends since the search began, or an
@@ -36,31 +47,23 @@ pub fn held_labels(
   viewer: Viewer,
   gap: Gap,
   began_at: Moment,
-  frames: [FrameFiles],
+  clues: Clues,
   now: Timeline,
 ) -> List<Text> {
-  var ids = Set<Text>()
-  for files in frames {
-    is_end = files.any(file => is_at(file, gap.before) or is_at(file, gap.after))
-    for file in files {
-      alone = Frame { counter: file.counter, captured_at: file.captured_at, cards: [] }
-      if is_end or (file.length == 0 and now.lacks(gap, alone)) { ids.add(file.card) }
-    }
-  }
-
-  var labels = now.failing_cards(gap)
-  for id in ids {
-    row = state.cards.get(viewer.key(id)) else panic("a listing is never removed")
-    label = viewer.open(row).label
-    match state.withdrawals.get(viewer.key(id)) {
-      none => _ = labels.add(label)
-      some(withdrawal) => if viewer.open(withdrawal) >= began_at {
-        labels.extend(corrections.after_withdrawal(state, viewer, label))
+  var current = now.failing_cards(gap), withdrawn = Set<Text>()
+  for frame in clues {
+    is_end = frame.any(clue => is_at(clue.file, gap.before) or is_at(clue.file, gap.after))
+    for Clue { file, withdrawn_at } in frame {
+      if not is_end and not (file.length == 0 and now.lacks(gap, file)) { continue }
+      match withdrawn_at {
+        none => current.add(file.card)
+        some(time) => if time >= began_at { withdrawn.add(file.card) }
       }
     }
   }
 
-  labels.keys()
+  current.keys()
+    + withdrawn.keys().flat_map(label => corrections.after_withdrawal(state, viewer, label))
 }
 
 fn is_at(file: Sighting, end: Frame) -> Bool {

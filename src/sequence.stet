@@ -6,7 +6,7 @@ import graph { UnionFind }
 import ./counters { Counter, LastCounter }
 import ./runs
 
-// One file on one card.
+// One file on one card. `card` is the card's label.
 pub data Sighting { card: Text, counter: Counter, captured_at: Moment, length: Int, sha256: Text }
 
 // One press of the shutter. It may have several files, as RAW and JPEG or on mirrored cards.
@@ -53,26 +53,6 @@ pub fn reconstruct(take sightings: List<Sighting>, last: LastCounter) -> List<Fr
   ordered = in_shooting_order(frames, last)
   proof order_is_ignored(merged, sightings, ordered, old sightings)
   ordered
-}
-
-// Returns the frames for which there are only empty files, such as a failing card leaves.
-pub fn empty_frames(sightings: [Sighting]) -> List<Frame> {
-  suspects = Set.of(sightings.filter(file => file.length == 0).map(file => file.counter))
-  files_by_frame(sightings.filter(file => suspects.has(file.counter)))
-    .filter(files => files.all(file => file.length == 0))
-    .map(files => Frame {
-      counter: files[0].counter,
-      captured_at: files[0].captured_at,
-      cards: Set.of(files.map(file => copy file.card)).keys(),
-    })
-}
-
-// Returns each frame's files, with the earliest first.
-pub fn files_by_frame(take files: List<Sighting>) -> List<List<Sighting>> {
-  files.sort_by(file => (file.counter, file.captured_at))
-  var found = Map<Size, List<Sighting>>()
-  for at, first in first_files(files) { found.get_or_insert(first, []).push(files[at]) }
-  found.values()
 }
 
 proof fn order_is_ignored(
@@ -299,6 +279,30 @@ fn merge_files(files: [Sighting]) -> List<Frame> {
   }
 
   frames
+}
+
+// Groups the items by the frame that each one's file is from, with a frame's earliest file first.
+pub fn group_by_frame<T: Copy + Owned>(
+  take items: List<T>,
+  file_of: pure fn(T) -> read Sighting,
+) -> List<List<T>> {
+  items.sort_by(item => (file_of(item).counter, file_of(item).captured_at))
+  firsts = first_files(items.map(item => copy file_of(item)))
+  var groups = Map<Size, List<T>>()
+  for at, item in take items { groups.get_or_insert(firsts[at], []).push(item) }
+  groups.values()
+}
+
+// Returns the frames for which there are only empty files, such as a failing card leaves.
+pub fn empty_frames(sightings: [Sighting]) -> List<Frame> {
+  suspects = Set.of(sightings.filter(file => file.length == 0).map(file => file.counter))
+  group_by_frame(sightings.filter(file => suspects.has(file.counter)), file => file)
+    .filter(files => files.all(file => file.length == 0))
+    .map(files => Frame {
+      counter: files[0].counter,
+      captured_at: files[0].captured_at,
+      cards: Set.of(files.map(file => copy file.card)).keys(),
+    })
 }
 
 // Within one instant, puts the frames from before a rollover ahead of those that follow it.

@@ -52,9 +52,9 @@ pub data Shot { camera: Text, captured_at: Moment, counter: Counter }
 // A file that isn't a picture, such as a camera's catalog, has no shot.
 pub data ListedFile { name: FileName, length: Length, sha256: Checksum, shot: Shot? }
 
-pub fn ListedFile.sighting(self, shot: Shot, card: Str) -> Sighting {
+pub fn ListedFile.sighting(self, shot: Shot, label: Str) -> Sighting {
   Sighting {
-    card,
+    card: label,
     counter: shot.counter,
     captured_at: shot.captured_at,
     length: @length,

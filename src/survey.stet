@@ -6,7 +6,7 @@ import ./access { Viewer }
 import ./corrections
 import ./counters { Counter, LastCounter }
 import ./gaps { Gap }
-import ./searches { FrameFiles }
+import ./searches { Clues }
 import ./sequence { Frame, Sighting }
 import ./state { Card, ListedFile, Review, Shot, State }
 import ./timeline { Timeline }
@@ -68,7 +68,7 @@ pub fn findings(state: State, viewer: Viewer) -> List<Finding> {
     }
   }
 
-  frames_of_note = searches.frames_of_note(state, viewer, searched)
+  clues = searches.find_clues(state, viewer, searched)
   for name, all_saved in saved_by_camera {
     now = timeline_of(all_cameras, name)
     for saved in all_saved {
@@ -87,7 +87,7 @@ pub fn findings(state: State, viewer: Viewer) -> List<Finding> {
         continue
       }
 
-      found[at].add_searched_cards(state, viewer, frames_of_note.get(name) else [], now)
+      found[at].add_searched_cards(state, viewer, clues.get(name) else [], now)
     }
   }
 
@@ -99,7 +99,7 @@ fn Finding.add_searched_cards(
   edit self,
   state: State,
   viewer: Viewer,
-  frames: [FrameFiles],
+  clues: Clues,
   now: Timeline,
 ) {
   began_at = @review?.search_began_at() else return
@@ -108,7 +108,7 @@ fn Finding.add_searched_cards(
   before = Frame { ..@gap.before, cards: relabeled.before.cards }
   after = Frame { ..@gap.after, cards: relabeled.after.cards }
   @gap = now.with_current_ends(Gap { ..relabeled, before, after })
-  @also_held = searches.held_labels(state, viewer, subject.gap, began_at, frames, now)
+  @also_held = searches.held_labels(state, viewer, subject.gap, began_at, clues, now)
 }
 
 // Returns the searches, and the other reviews whose ids aren't `current`. They're by camera, each

@@ -2,7 +2,7 @@
 import ./counters { Counter, LastCounter }
 import ./gaps { Gap }
 import ./labels
-import ./sequence { Frame, time_tolerance }
+import ./sequence { Frame, Sighting, time_tolerance }
 
 // A camera's frames in order. `positions` finds them by their counter and their second, and `empty`
 // has the positions of those for which there are only empty files.
@@ -15,23 +15,29 @@ pub type Timeline {
 
 pub fn Timeline.new(frames: [Frame], empty: [Frame], last: LastCounter) -> Timeline {
   var positions = Map<(Counter, Int), Size>()
-  for at, frame in frames { positions[(frame.counter, second_of(frame))] = at }
-  empty_at = Set.of(empty.map(frame => positions[(frame.counter, second_of(frame))]))
+  for at, frame in frames {
+    positions[(frame.counter, second_of(frame.captured_at))] = at
+  }
+
+  empty_at = Set.of(empty.map(frame => positions[(frame.counter, second_of(frame.captured_at))]))
   Timeline { frames, empty: empty_at, last, positions }
 }
 
-fn second_of(frame: Frame) -> Int { frame.captured_at.ms().floor_div(1_000) }
+fn second_of(time: Moment) -> Int { time.ms().floor_div(1_000) }
 
-// A frame has the earliest of its files' times, so a mirror can move it a little.
-fn Timeline.position_of(self, frame: Frame) -> Size? {
+// Returns the position of the frame that a file was shot for. A frame has the earliest of its
+// files' times, so a mirror can move it a little.
+fn Timeline.find(self, counter: Counter, time: Moment) -> Size? {
   reach = time_tolerance.seconds()
-  for second in second_of(frame) - reach..=second_of(frame) + reach {
-    at = @positions.get((frame.counter, second)) else continue
-    if (@frames[at].captured_at - frame.captured_at).abs() <= time_tolerance { return at }
+  for second in second_of(time) - reach..=second_of(time) + reach {
+    at = @positions.get((counter, second)) else continue
+    if (@frames[at].captured_at - time).abs() <= time_tolerance { return at }
   }
 
   none
 }
+
+fn Timeline.position_of(self, frame: Frame) -> Size? { @find(frame.counter, frame.captured_at) }
 
 // Whether the frame is still there, on each of its cards.
 pub fn Timeline.has(self, frame: Frame) -> Bool {
@@ -69,25 +75,27 @@ pub fn Timeline.fills(self, gap: Gap) -> Bool {
 pub fn Timeline.failing_cards(self, gap: Gap) -> Set<Text> {
   var cards = Set<Text>()
   for at in @empty {
-    if @is_from(gap, @frames[at]) { cards.extend(@frames[at].cards) }
+    frame = @frames[at]
+    if @is_from(gap, frame.counter, frame.captured_at) { cards.extend(frame.cards) }
   }
 
   cards
 }
 
-// Whether the frame is from the gap, and is still missing or has only empty files.
-pub fn Timeline.lacks(self, gap: Gap, frame: Frame) -> Bool {
-  @is_from(gap, frame) and @empty.has(@position_of(frame) else return true)
+// Whether the file is from one of the gap's frames that's still missing, or has only empty files.
+pub fn Timeline.lacks(self, gap: Gap, file: Sighting) -> Bool {
+  @is_from(gap, file.counter, file.captured_at)
+    and @empty.has(@find(file.counter, file.captured_at) else return true)
 }
 
-// Whether the frame is one of those that the gap lacked, and doesn't just share its counter.
-fn Timeline.is_from(self, gap: Gap, frame: Frame) -> Bool {
-  is_named = gap.missing.any(span => span.first <= frame.counter <= span.last)
+// Whether what was shot then is one of the gap's frames, and doesn't just share its counter.
+fn Timeline.is_from(self, gap: Gap, counter: Counter, time: Moment) -> Bool {
+  is_named = gap.missing.any(span => span.first <= counter <= span.last)
   if not is_named and gap.kind is not :reset_after_pause { return false }
 
   (began, ended) = (gap.before.captured_at, gap.after.captured_at)
-  if began - time_tolerance <= frame.captured_at <= ended + time_tolerance { return true }
-  match (@position_of(gap.before), @position_of(frame), @position_of(gap.after)) {
+  if began - time_tolerance <= time <= ended + time_tolerance { return true }
+  match (@position_of(gap.before), @find(counter, time), @position_of(gap.after)) {
     (some(from), some(at), some(to)) => from < at < to
 
     // If the clock was set back in the gap, its frames may have any time.
