@@ -1,14 +1,11 @@
-// Follows a search's cards through the corrections of their labels.
+// Records the corrections of cards' labels, and follows a label through them.
 //
 // A review is saved with the labels that the lead saw. They're brought up to date as it's read,
 // since one card can be in more reviews than one change could rewrite.
 import server/private_rows { Private }
 import ./access { Viewer }
-import ./gaps { Gap }
 import ./labels
-import ./sequence { Frame }
-import ./state { Correction, Name, State, Subject }
-import ./timeline { Timeline }
+import ./state { Correction, Name, State }
 
 pub fn count(state: State, viewer: Viewer) -> Int {
   state.corrections.count_under(viewer.wedding())
@@ -23,23 +20,8 @@ pub fn record(edit state: State, viewer: Viewer, old_label: Name, new_label: Nam
   state.corrections.insert((viewer.wedding(), count(state, viewer)), correction)
 }
 
-// Returns the subject's gap, with the labels that its cards have now.
-pub fn relabeled(state: State, viewer: Viewer, subject: Subject, now: Timeline) -> Gap {
-  later = since(state, viewer, subject.corrections_seen)
-  gap = subject.gap
-  Gap { ..gap, before: relabel(gap.before, later, now), after: relabel(gap.after, later, now) }
-}
-
-// Returns a withdrawn card's label, and those that it may have been given since it was listed
-// again.
-pub fn after_withdrawal(state: State, viewer: Viewer, label: Text) -> List<Text> {
-  made = since(state, viewer, 0)
-  first =
-    made.find_where(one => one.is_shared and labels.are_same(one.old_label, label)) else made.size
-  follow([label], made[first..], keeps_shared: true)
-}
-
-fn since(state: State, viewer: Viewer, seen: Int) -> List<Correction> {
+// Returns the corrections after the first `seen`, in the order that they were made.
+pub fn since(state: State, viewer: Viewer, seen: Int) -> List<Correction> {
   state.corrections.all()
     .under(viewer.wedding())
     .from((viewer.wedding(), seen))
@@ -47,20 +29,25 @@ fn since(state: State, viewer: Viewer, seen: Int) -> List<Correction> {
     .map(row => copy viewer.open(row))
 }
 
-fn relabel(end: Frame, later: [Correction], now: Timeline) -> Frame {
-  followed = Frame { ..end, cards: follow(end.cards, later, keeps_shared: false) }
-  if now.has(followed) { return followed }
-
-  // The search may be for a withdrawn card, and the corrected one may only have borrowed its label.
-  // So both are held, in case the first is listed again.
-  Frame { ..end, cards: follow(end.cards, later, keeps_shared: true) }
-}
-
-fn follow(cards: [Text], later: [Correction], keeps_shared: Bool) -> List<Text> {
+// Returns the labels that some current cards have after the corrections.
+pub fn follow_current(cards: [Text], later: [Correction]) -> List<Text> {
   var found = copy cards
   for correction in later {
-    at = found.find_where(label => labels.are_same(label, correction.old_label)) else continue
-    if keeps_shared and correction.is_shared {
+    found[labels.find(found, correction.old_label) else continue] = correction.new_label
+    found = labels.distinct(found)
+  }
+
+  found
+}
+
+// The same, for cards that may have been withdrawn. If a withdrawn card has a correction's old
+// label, the corrected card may be that one listed again, or may only have borrowed its label. So
+// both labels are kept.
+pub fn follow_withdrawn(cards: [Text], later: [Correction]) -> List<Text> {
+  var found = copy cards
+  for correction in later {
+    at = labels.find(found, correction.old_label) else continue
+    if correction.is_shared {
       found.push(correction.new_label)
     } else {
       found[at] = correction.new_label
@@ -70,4 +57,13 @@ fn follow(cards: [Text], later: [Correction], keeps_shared: Bool) -> List<Text> 
   }
 
   found
+}
+
+// Returns a withdrawn card's label, and those that it may have been given since it was listed
+// again.
+pub fn after_withdrawal(state: State, viewer: Viewer, label: Text) -> List<Text> {
+  made = since(state, viewer, 0)
+  first =
+    made.find_where(one => one.is_shared and labels.are_same(one.old_label, label)) else made.size
+  follow_withdrawn([label], made[first..])
 }

@@ -104,11 +104,7 @@ pub fn held_keys(findings: [Finding]) -> Set<Text> {
       none => finding.gap.kind.suggests_card
     }
 
-    if needs_lead {
-      held.extend(keys_of(finding.gap.before.cards))
-      held.extend(keys_of(finding.gap.after.cards))
-      held.extend(keys_of(finding.also_held))
-    }
+    if needs_lead { held.extend(keys_of(finding.cards())) }
   }
 
   held
@@ -123,7 +119,7 @@ fn keys_of(cards: [Text]) -> List<Text> {
 spec fn holds_back(finding: Finding, key: Text) -> Bool {
   is_named = is_among(key, finding.gap.before.cards)
     or is_among(key, finding.gap.after.cards)
-    or is_among(key, finding.also_held)
+    or (finding.searched_cards is some(cards) and is_among(key, cards))
 
   is_unreviewed_card = finding.review is none and finding.gap.kind != :deletions
   is_named and (is_unreviewed_card or finding.review?.verdict == :searching)

@@ -9,6 +9,10 @@ pub fn key(label: Str) -> Text { unicode.name_key(label) }
 
 pub fn are_same(a: Str, b: Str) -> Bool { key(a) == key(b) }
 
+pub fn find(labels: [Text], wanted: Str) -> Size? {
+  labels.find_where(label => are_same(label, wanted))
+}
+
 // Returns each label once, in its first place and its last spelling.
 pub fn distinct(labels: [Text]) -> List<Text> {
   var found = Map<Text, Text>()

@@ -273,6 +273,14 @@ test "a search holds a card that's listed again in another case, and under anoth
   })
 }
 
+test "an end gains the cards that have it now, and one that's gone stays as it was" {
+  end = Frame { counter: 1, captured_at: Moment.epoch() + 500ms, cards: ["a"] }
+  mirrored = Frame { counter: 1, captured_at: Moment.epoch(), cards: ["b"] }
+  expect shown_end(end, ["a"], Timeline([mirrored], [], 9_999))
+    == Frame { ..mirrored, cards: ["a", "b"] }
+  expect shown_end(end, ["a"], Timeline([], [], 9_999)) == end
+}
+
 test "a search names a card that's listed again just once, in its present spelling" {
   with_server(() => {
     crew = new_crew()

@@ -3,7 +3,6 @@
 import codec
 import sha256
 import ./access { Viewer }
-import ./corrections
 import ./counters { Counter, LastCounter }
 import ./gaps { Gap }
 import ./searches { Clues }
@@ -34,15 +33,23 @@ pub fn camera(state: State, viewer: Viewer, name: Str) -> Camera? {
   reconstruct(state, viewer, name, try sightings_by_camera(state, viewer).swap_remove(name))
 }
 
-// An outdated finding is a search whose gap has changed since the lead began it. `also_held` has
-// the labels that a search holds, whether or not its gap's ends name them.
-pub data Finding {
-  id: Text,
-  camera: Text,
-  gap: Gap,
-  review: Review?,
-  is_outdated: Bool = false,
-  also_held: List<Text> = [],
+// An outdated finding is a search whose gap has changed since the lead began it. `searched_cards`
+// has every label that a search holds, and is none for any other gap.
+pub type Finding {
+  pub readonly id: Text,
+  pub readonly camera: Text,
+  pub readonly gap: Gap,
+  pub readonly review: Review?,
+  pub readonly is_outdated: Bool = false,
+  pub readonly searched_cards: List<Text>? = none,
+}
+  claim if @searched_cards is some(cards) {
+    every label in @gap.before.cards + @gap.after.cards { cards.has(label) }
+  }
+
+// The labels of the cards that wait, if the gap needs the lead.
+pub fn Finding.cards(self) -> List<Text> {
+  @searched_cards else (@gap.before.cards + @gap.after.cards)
 }
 
 pub fn Finding.is_open(self) -> Bool { @review?.verdict is none | some(:searching) }
@@ -104,11 +111,9 @@ fn Finding.add_searched_cards(
 ) {
   began_at = @review?.search_began_at() else return
   subject = @review?.subject else panic("a review that's followed has a subject")
-  relabeled = corrections.relabeled(state, viewer, subject, now)
-  before = Frame { ..@gap.before, cards: relabeled.before.cards }
-  after = Frame { ..@gap.after, cards: relabeled.after.cards }
-  @gap = now.with_current_ends(Gap { ..relabeled, before, after })
-  @also_held = searches.held_labels(state, viewer, subject.gap, began_at, clues, now)
+  search = searches.follow(state, viewer, subject, began_at, @gap, clues, now)
+  @gap = search.gap
+  @searched_cards = search.cards
 }
 
 // Returns the searches, and the other reviews whose ids aren't `current`. They're by camera, each

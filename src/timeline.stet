@@ -39,9 +39,23 @@ fn Timeline.find(self, counter: Counter, time: Moment) -> Size? {
 
 fn Timeline.position_of(self, frame: Frame) -> Size? { @find(frame.counter, frame.captured_at) }
 
+// Returns the frame as it is now, or none if no current card has it.
+pub fn Timeline.current(self, earlier: Frame) -> read Frame? {
+  from self
+
+  @frames[try @position_of(earlier)]
+}
+
+// Returns the gap with each end that's still there as it is now.
+pub fn Timeline.with_current_ends(self, gap: Gap) -> Gap {
+  before = @current(gap.before) else gap.before
+  after = @current(gap.after) else gap.after
+  Gap { ..gap, before, after }
+}
+
 // Whether the frame is still there, on each of its cards.
 pub fn Timeline.has(self, frame: Frame) -> Bool {
-  now = @frames[@position_of(frame) else return false]
+  now = @current(frame) else return false
   labels.distinct(now.cards + frame.cards).size == now.cards.size
 }
 
@@ -101,14 +115,4 @@ fn Timeline.is_from(self, gap: Gap, counter: Counter, time: Moment) -> Bool {
     // If the clock was set back in the gap, its frames may have any time.
     else => ended < began
   }
-}
-
-// Returns the gap with its ends as they are now. They keep the cards that they had then, too.
-pub fn Timeline.with_current_ends(self, gap: Gap) -> Gap {
-  Gap { ..gap, before: @current(gap.before), after: @current(gap.after) }
-}
-
-fn Timeline.current(self, earlier: Frame) -> Frame {
-  now = @frames[@position_of(earlier) else return earlier]
-  Frame { ..now, cards: labels.distinct(earlier.cards + now.cards) }
 }

@@ -26,10 +26,9 @@ test "ends that have changed places don't fill a gap" {
   expect not is_filled_by([frame(4, 9_000), frame(1, 500)])
 }
 
-test "an end gains the cards that have it now, and one that's gone stays as it was" {
+test "an end is taken as it is now, and one that's gone stays as it was" {
   gap = Timeline([frame(1, 0, "b")], [], 9_999).with_current_ends(gap_of_two())
-  expect gap.before == Frame { ..frame(1, 0), cards: ["a", "b"] }
-  expect gap.after == gap_of_two().after
+  expect gap.before == frame(1, 0, "b") and gap.after == gap_of_two().after
 }
 
 test "an empty frame is from a gap in which the clock was set back, whatever its time" {
