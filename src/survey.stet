@@ -57,63 +57,33 @@ pub fn Finding.is_open(self) -> Bool { @review?.verdict is none | some(:searchin
 // By camera, and then in the order that they happened. The outdated ones come last.
 pub fn findings(state: State, viewer: Viewer) -> List<Finding> {
   all_cameras = cameras(state, viewer)
-  var found = List<Finding>(), positions = Map<Text, Size>()
+  var found = current_gaps(state, viewer, all_cameras), positions = Map<Text, Size>()
+  for at, finding in found { positions[finding.id] = at }
+
+  saved = reviews_to_follow(state, viewer, positions)
+  var timelines = Map<Text, Timeline>()
+  for name, reviews in saved {
+    timelines[name] = timeline_of(all_cameras, name)
+    match_reviews(edit found, positions, reviews, timelines[name])
+  }
+
+  clues = searches.find_clues(state, viewer, searched_gaps(saved))
+  for edit finding in found { finding.follow_search(state, viewer, clues, timelines) }
+  found
+}
+
+// Each has the review that was saved under its id, if there is one.
+fn current_gaps(state: State, viewer: Viewer, all_cameras: [Camera]) -> List<Finding> {
+  var found = List<Finding>()
   for one_camera in all_cameras {
     for gap in take gaps.find(one_camera.frames, one_camera.last_counter) {
       id = gap_id(one_camera.name, gap)
       review = state.reviews.get(viewer.key(id)).map(row => viewer.open(row))
-      positions[id] = found.size
       found.push(Finding { id, camera: one_camera.name, gap, review })
     }
   }
 
-  saved_by_camera = reviews_to_follow(state, viewer, positions)
-  var searched = List<Gap>()
-  for _, all_saved in saved_by_camera {
-    for saved in all_saved {
-      if saved.is_open() { searched.push(saved.gap) }
-    }
-  }
-
-  clues = searches.find_clues(state, viewer, searched)
-  for name, all_saved in saved_by_camera {
-    now = timeline_of(all_cameras, name)
-    for saved in all_saved {
-      at = if positions.get(saved.id) is some(same) {
-        same
-      } else if positions.get(gap_id(name, now.with_current_ends(saved.gap))) is some(moved)
-          and found[moved].review is none {
-        // It's the same gap, and only the times of its ends have moved.
-        found[moved].id = saved.id
-        found[moved].review = saved.review
-        moved
-      } else if saved.is_open() and not now.fills(saved.gap) {
-        found.push(Finding { ..saved, is_outdated: true })
-        found.size - 1
-      } else {
-        continue
-      }
-
-      found[at].add_searched_cards(state, viewer, clues.get(name) else [], now)
-    }
-  }
-
   found
-}
-
-// A search keeps every card that it has held, whether or not its gap has changed.
-fn Finding.add_searched_cards(
-  edit self,
-  state: State,
-  viewer: Viewer,
-  clues: Clues,
-  now: Timeline,
-) {
-  began_at = @review?.search_began_at() else return
-  subject = @review?.subject else panic("a review that's followed has a subject")
-  search = searches.follow(state, viewer, subject, began_at, @gap, clues, now)
-  @gap = search.gap
-  @searched_cards = search.cards
 }
 
 // Returns the searches, and the other reviews whose ids aren't `current`. They're by camera, each
@@ -134,6 +104,54 @@ fn reviews_to_follow(
   }
 
   found
+}
+
+// Places each of a camera's reviews that no current gap has the id of. It stays with its gap if
+// only the times of the ends have moved. Otherwise it's left out, unless it's a search that hasn't
+// ended. `positions` finds the current gaps by their own ids.
+fn match_reviews(
+  edit found: List<Finding>,
+  positions: Map<Text, Size>,
+  reviews: [Finding],
+  now: Timeline,
+) {
+  for saved in reviews {
+    if positions.has(saved.id) { continue }
+    moved = positions.get(gap_id(saved.camera, now.with_current_ends(saved.gap)))
+    if moved is some(at) and found[at].review is none {
+      found[at].id = saved.id
+      found[at].review = saved.review
+    } else if saved.is_open() and not now.fills(saved.gap) {
+      found.push(Finding { ..saved, is_outdated: true })
+    }
+  }
+}
+
+fn searched_gaps(saved: Map<Text, List<Finding>>) -> List<Gap> {
+  var searched = List<Gap>()
+  for _, reviews in saved {
+    for one in reviews {
+      if one.is_open() { searched.push(one.gap) }
+    }
+  }
+
+  searched
+}
+
+// Does nothing unless it's a search. One with no subject just holds its gap's present ends.
+fn Finding.follow_search(
+  edit self,
+  state: State,
+  viewer: Viewer,
+  clues: Map<Text, Clues>,
+  timelines: Map<Text, Timeline>,
+) {
+  began_at = @review?.search_began_at() else return
+  subject = @review?.subject else return
+  (own_clues, now) = (clues.get(@camera) else [], timelines[@camera])
+  search = searches.follow(state, viewer, subject, began_at, @gap, own_clues, now)
+  @gap = search.gap
+  @searched_cards = search.cards
 }
 
 // A camera has no frames if all of its cards have been withdrawn.
