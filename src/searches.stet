@@ -23,7 +23,7 @@ pub fn follow(
   subject: Subject,
   began_at: Moment,
   gap: Gap,
-  clues: Clues,
+  clues: [FrameClues],
   now: Timeline,
 ) -> Search {
   claim every label in result.gap.before.cards + result.gap.after.cards { result.cards.has(label) }
@@ -53,12 +53,12 @@ fn shown_end(end: Frame, reviewed_cards: [Text], now: Timeline) -> Frame {
 // A file that may tie its card to a search. `withdrawn_at` is none if its listing is current.
 pub type Clue { file: Sighting, withdrawn_at: Moment? }
 
-// One camera's clues, grouped by frame.
-pub type Clues = List<List<Clue>>
+// The clues from one frame.
+pub type FrameClues = List<Clue>
 
 // Returns, by camera, each file that has the counter of one of the gaps' ends, and each empty file
 // on a withdrawn card.
-pub fn find_clues(state: State, viewer: Viewer, gaps: [Gap]) -> Map<Text, Clues> {
+pub fn find_clues(state: State, viewer: Viewer, gaps: [Gap]) -> Map<Text, List<FrameClues>> {
   if gaps.is_empty() { return Map() }
   ends = Set.of(gaps.map(gap => gap.before.counter) + gaps.map(gap => gap.after.counter))
   var found = Map<Text, List<Clue>>()
@@ -75,7 +75,7 @@ pub fn find_clues(state: State, viewer: Viewer, gaps: [Gap]) -> Map<Text, Clues>
     }
   }
 
-  var by_camera = Map<Text, Clues>()
+  var by_camera = Map<Text, List<FrameClues>>()
   for camera, clues in take found {
     by_camera[camera] = sequence.group_by_frame(clues, clue => clue.file)
   }
@@ -90,7 +90,7 @@ fn labels_from_clues(
   viewer: Viewer,
   gap: Gap,
   began_at: Moment,
-  clues: Clues,
+  clues: [FrameClues],
   now: Timeline,
 ) -> List<Text> {
   var current = now.failing_cards(gap), withdrawn = Set<Text>()

@@ -5,7 +5,7 @@ import sha256
 import ./access { Viewer }
 import ./counters { Counter, LastCounter }
 import ./gaps { Gap }
-import ./searches { Clues }
+import ./searches { FrameClues }
 import ./sequence { Frame, Sighting }
 import ./state { Card, ListedFile, Review, Shot, State }
 import ./timeline { Timeline }
@@ -143,13 +143,13 @@ fn Finding.follow_search(
   edit self,
   state: State,
   viewer: Viewer,
-  clues: Map<Text, Clues>,
+  clues: Map<Text, List<FrameClues>>,
   timelines: Map<Text, Timeline>,
 ) {
   began_at = @review?.search_began_at() else return
   subject = @review?.subject else return
-  (own_clues, now) = (clues.get(@camera) else [], timelines[@camera])
-  search = searches.follow(state, viewer, subject, began_at, @gap, own_clues, now)
+  now = timelines[@camera]
+  search = searches.follow(state, viewer, subject, began_at, @gap, clues.get(@camera) else [], now)
   @gap = search.gap
   @searched_cards = search.cards
 }
