@@ -1,11 +1,24 @@
 // Where a camera's counter seems to go back, tells a reset from frames that are only late by its
-// clock. A run is the frames between two resets.
+// clock. A run is the frames between two resets, and within one the counter gives the order.
+//
+// The frames arrive in the order of their times, and go through three passes:
+// 1. `split_at_falls` begins a new run wherever the counter goes back, as if each fall were a
+//    reset.
+// 2. `join_runs` gives a run's frames to the one before it, as far as they may be late by the
+//    clock.
+// 3. `first_hidden_reset` judges each fall that was joined, now that its run is whole. If one can't
+//    be put down to the clock, it's marked as a reset, and the passes begin again.
+//
+// This file keeps the books. What the last two passes ask of a fall is in late_clock.stet.
+part late_clock
+
 import ./counters { LastCounter }
 import ./sequence { Frame, time_tolerance }
 
-// `position` is like the frame's counter, but keeps rising through a rollover. `in_use_until` is
-// the time of the last frame on any of its cards.
+// `index` is the frame's place in the order of the times. `position` is like its counter, but keeps
+// rising through a rollover. `in_use_until` is the time of the last frame on any of its cards.
 data Placed {
+  index: Size,
   run: Int,
   position: Int,
   in_use_until: Moment,
@@ -13,28 +26,30 @@ data Placed {
   frame: read Frame,
 }
 
-// This bounds the work on any listing. Joining takes about one pass for each time that the clock
-// was set back past the first frame, and is tried again for each reset that it hid in one run.
-const max_passes = 8
+// These bound the work on any listing. The passes begin again for each reset that joining hid in
+// one run. Joining takes about one round for each time that the clock was set back past the first
+// frame.
+const max_attempts = 8
+const max_joining_rounds = 8
 
-// Returns each frame's run and position, which sort them into the order that they were shot.
-// `frames` has to be in the order of their times.
-pub fn places(frames: [Frame], last: LastCounter) -> List<(Int, Int)> {
-  var found = List<(Int, Int)>(), resets = Set<Int>()
-  for _ in 0..max_passes {
+// Returns each frame's place in the order that they were shot, from 0. `frames` has to be in the
+// order of their times.
+pub fn places(frames: [Frame], last: LastCounter) -> List<Int> {
+  var found = List.filled(frames.size, 0), resets = Set<Size>()
+  for _ in 0..max_attempts {
     var placed = split_at_falls(frames, last, resets)
     join_runs(edit placed)
 
-    found.clear()
     known_count = resets.size
     for run in placed.chunks_by(one => one.run) {
-      if hidden_reset(run) is some(at) {
-        // The run is left in the order of its times, in case this is the last pass.
-        resets.add(found.size + at)
-        for one in run { found.push((one.run, found.size)) }
-      } else {
-        for one in run { found.push((one.run, one.position)) }
-      }
+      var by_position = copy run
+      by_position.sort_by_int(one => one.position)
+      hidden = first_hidden_reset(run, by_position)
+      if hidden is some(index) { resets.add(index) }
+
+      // A run that hides a reset is left in the order of its times, in case no attempt is left.
+      ordered = if hidden is none { by_position[..] } else { run }
+      for rank, one in ordered { found[one.index] = run[0].index + rank }
     }
 
     if resets.size == known_count { break }
@@ -44,7 +59,7 @@ pub fn places(frames: [Frame], last: LastCounter) -> List<(Int, Int)> {
 }
 
 // Takes each step of the counter to be the shorter way round, and each step back to be a reset.
-fn split_at_falls(frames: [Frame], last: LastCounter, resets: Set<Int>) -> List<Placed> {
+fn split_at_falls(frames: [Frame], last: LastCounter, resets: Set<Size>) -> List<Placed> {
   from frames
 
   full_turn = if frames.any(frame => frame.counter == 0) { last + 1 } else { Int(last) }
@@ -64,7 +79,7 @@ fn split_at_falls(frames: [Frame], last: LastCounter, resets: Set<Int>) -> List<
     }
 
     in_use_until = frame.cards.map(card => last_used[card]).max() else panic("a frame is on a card")
-    placed.push(Placed { run, position, in_use_until, is_known_reset, frame })
+    placed.push(Placed { index: at, run, position, in_use_until, is_known_reset, frame })
   }
 
   placed
@@ -72,7 +87,7 @@ fn split_at_falls(frames: [Frame], last: LastCounter, resets: Set<Int>) -> List<
 
 // A run that has grown may now reach the one before it.
 fn join_runs(edit placed: List<Placed>) {
-  for _ in 0..max_passes {
+  for _ in 0..max_joining_rounds {
     numbers = joined_runs(placed)
     if numbers == placed.map(one => one.run) { break }
     for at, number in numbers { placed[at].run = number }
@@ -100,6 +115,7 @@ fn joined_runs(placed: [Placed]) -> List<Int> {
   numbers
 }
 
+// A run as it grows. `lowest` and `highest` are positions, and `latest` is its last frame's time.
 type Run {
   number: Int,
   positions: Set<Int> = Set(),
@@ -125,71 +141,60 @@ fn Run.add(edit self, frames: [Placed]) {
   }
 }
 
-// How many frames may be missing where the clock was set back. More could be a card.
-const max_missing_at_setback = 9
+// A frame that its counter puts before one with an earlier time.
+data Fall {
+  // The frame itself, and any others that its counter puts between it and `above`.
+  late: [Placed],
 
-// Whether `to` is above `from`, with few enough frames missing between them.
-fn is_near(from: Int, to: Int) -> Bool { 0 <= to - from - 1 <= max_missing_at_setback }
+  // By position, the nearest frame above it that has an earlier time, and the next one below it.
+  above: Placed,
+  below: Placed?,
 
-// Returns how many of the next frames may belong to this run.
-fn Run.count_fitting(self, next: [Placed]) -> Size {
-  (position, time) = (next[0].position, next[0].frame.captured_at)
-  if next[0].is_known_reset or @positions.has(position) { return 0 }
-  if position > @highest { return 1 }
+  // The frame before it in time.
+  previous: Placed,
 
-  // There was no time for a reset. This frame's time may not have been rounded down with the rest.
-  if time - @latest <= time_tolerance { return 1 }
-
-  // Once the run's cards are done with, the camera may have started counting again.
-  if @in_use_until < time { return 0 }
-
-  // Frames that are late by the clock reach up to the run, and repeat none of its counters. How
-  // near they come can only be judged once the run is whole, by `hidden_reset`.
-  var has_reached = false
-  for at, one in next {
-    if has_reached and not one.frame.shares_card(next[at - 1].frame) { return at }
-    if @positions.has(one.position) { return 0 }
-    if @lowest - one.position - 1 <= max_missing_at_setback { has_reached = true }
-  }
-
-  if has_reached { next.size } else { 0 }
+  // The time of the last frame on any card that the run has used, up to and including this frame.
+  in_use_until: Moment,
 }
 
-// Returns the first fall in the run that can't be put down to the clock. When in doubt it's a
-// reset, since a false reset only makes a false gap, but a false fit could hide a real one.
-fn hidden_reset(run: [Placed]) -> Int? {
-  var order = List.filled_by(run.size, at => at), in_use_until = run.map(one => one.in_use_until)
-  order.sort_by_int(at => run[at].position)
+// Returns the index of the run's first fall that can't be put down to the clock. `by_position` has
+// the same frames as `run`.
+fn first_hidden_reset(run: [Placed], by_position: [Placed]) -> Size? {
+  var in_use_until = run.map(one => one.in_use_until)
   for at in 1..run.size {
     in_use_until[at] = max(in_use_until[at], in_use_until[at - 1])
   }
 
-  // Going down by position, `ceilings` ends with the nearest frame that's earlier than this one.
-  var ceilings = List<Int>(), first: Int? = none
-  for rank, at in reverse order {
-    while ceilings.last() is some(top) and order[top] > at { _ = ceilings.pop() }
-    if ceilings.last() is some(top) {
-      // A card that only goes in after the fall can't make its frames reach.
-      reaches = order[rank..top].last_items(max_missing_at_setback + 1).any(late => {
-        is_near(run[late].position, run[order[top]].position)
-          and run[late].frame.captured_at <= in_use_until[at]
-      })
-
-      is_sudden = run[at].frame.captured_at - run[at - 1].frame.captured_at <= time_tolerance
-      if not (reaches or is_sudden or (rank > 0 and goes_on(run, order[rank - 1], at))) {
-        first = min(first else at, at)
-      }
+  var first: Size? = none
+  for rank, next in next_earlier(by_position) {
+    above = next else continue
+    index = by_position[rank].index
+    at = index - run[0].index
+    fall = Fall {
+      late: by_position[rank..above],
+      above: by_position[above],
+      below: by_position.get(rank - 1),
+      previous: run[at - 1],
+      in_use_until: in_use_until[at],
     }
 
-    ceilings.push(rank)
+    if not fall.is_late_clock() { first = min(first else index, index) }
   }
 
   first
 }
 
-// Whether a frame only goes on from the one below it. Either it's the very next, or its card picks
-// up where it left off, which after a reset would be a coincidence.
-fn goes_on(run: [Placed], below: Int, at: Int) -> Bool {
-  (from, to) = (run[below].frame, run[at].frame)
-  below == at - 1 or (below < at and from.shares_card(to) and is_near(from.counter, to.counter))
+// Returns, for each frame, where the list next has one that's earlier by the clock.
+fn next_earlier(frames: [Placed]) -> List<Size?> {
+  var found = List<Size?>.filled(frames.size, none), waiting = List<Size>()
+  for at, one in frames {
+    while waiting.last() is some(later) and frames[later].index > one.index {
+      found[later] = at
+      _ = waiting.pop()
+    }
+
+    waiting.push(at)
+  }
+
+  found
 }

@@ -326,7 +326,7 @@ fn in_shooting_order(take frames: List<Frame>, last: LastCounter) -> List<Frame>
   claim is_permutation(result, old frames)
 
   places = runs.places(frames, last)
-  var placed = List<((Int, Int), Frame)>()
+  var placed = List<(Int, Frame)>()
   for at, frame in take frames {
     invariant placed.map(one => one.1) == (old frames)[..at]
 
