@@ -6,6 +6,7 @@ import server/private_rows { Private }
 import server/verbs { Verbs }
 import ./access
 import ./counters { LastCounter, Turn }
+import ./gaps
 import ./paging { PageSize }
 import ./sequence { Frame }
 import ./state { camera_name, database }
@@ -20,15 +21,13 @@ pub fn add_routes(edit router: http.Router<Text>) {
 data Wanted is http.Query { from: Size = 0, limit: PageSize = 100 }
 
 // How the counter got to a frame from the one before it.
-data Step { turn: Turn, missing_frames: Int }
+data StepView { turn: Turn, missing_frames: Int }
 
-fn step_to(camera: Camera, position: Int) -> Step? {
+fn step_to(camera: Camera, position: Int) -> StepView? {
   if position == 0 { return none }
   (before, after) = (camera.frames[position - 1], camera.frames[position])
-  pause = after.captured_at - before.captured_at
-  turn = counters.turn(before.counter, after.counter, camera.last_counter, pause)
-  missing = counters.skipped(before.counter, after.counter, camera.last_counter, turn)
-  Step { turn, missing_frames: counters.count(missing) }
+  step = gaps.step_between(before, after, camera.last_counter)
+  StepView { turn: step.turn, missing_frames: counters.count(step.missing) }
 }
 
 data CameraView {
@@ -45,7 +44,7 @@ data CameraView {
 
 fn view(camera: Camera) -> CameraView {
   frames = camera.frames
-  var steps = List<Step>()
+  var steps = List<StepView>()
   for position in 0..frames.size { steps.push(step_to(camera, position) else continue) }
 
   CameraView {
@@ -72,7 +71,7 @@ fn list(caller: SignedIn<Text>, request: Request, wedding: Str, wanted: Wanted) 
   })
 }
 
-data FrameView { counter: Int, captured_at: Moment, cards: List<Text>, step: Step? }
+data FrameView { counter: Int, captured_at: Moment, cards: List<Text>, step: StepView? }
 data FramePage { frames: List<FrameView>, next: Int? }
 FramePage is Json { writes_null = true }
 

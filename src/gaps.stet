@@ -1,5 +1,5 @@
 // Finds the gaps in a camera's sequence, and says what each one suggests.
-import ./counters { LastCounter, Span }
+import ./counters { LastCounter, Span, Turn }
 import ./sequence { Frame }
 
 // `reset_after_pause` is how a missing card looks on a camera that starts each card at 1: its
@@ -77,6 +77,14 @@ spec fn comes_before(a: Int, b: Int, first: Int) -> Bool {
   first <= a < b or b < first <= a or a < b < first
 }
 
+// How the counter got from one frame to the next, and the counters that it skipped on the way.
+pub data Step { turn: Turn, missing: List<Span> }
+
+pub fn step_between(before: Frame, after: Frame, last: LastCounter) -> Step {
+  turn = counters.turn(before.counter, after.counter, last, after.captured_at - before.captured_at)
+  Step { turn, missing: counters.skipped(before.counter, after.counter, last, turn) }
+}
+
 fn gap_between(before: Frame, after: Frame, last: LastCounter) -> Gap? {
   spec is_long_apart = (after.captured_at - before.captured_at).abs() >= 15m
   claim if is_ordinary_rollover(before, after, last) { result is none }
@@ -122,19 +130,13 @@ fn gap_between(before: Frame, after: Frame, last: LastCounter) -> Gap? {
       }
   }
 
-  // Ten frames lost between two cards are never put down to deletions, and nor is a long silence
-  // across a fall that may have been a reset.
-  claim if after.counter - before.counter > 10 and not before.shares_card(after) {
-    result is some(gap) and gap.kind == :missing_card
-  }
-
+  // A long silence across a fall that may have been a reset is never put down to deletions.
   claim if after.counter <= before.counter <= last - 10 and is_long_apart {
     result is some(gap) and gap.kind.suggests_card
   }
 
+  Step { turn, missing } = step_between(before, after, last)
   pause = after.captured_at - before.captured_at
-  turn = counters.turn(before.counter, after.counter, last, pause)
-  missing = counters.skipped(before.counter, after.counter, last, turn)
   kind = try classify(
     counters.count(missing),
     before.shares_card(after),
