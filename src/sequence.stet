@@ -296,13 +296,13 @@ pub fn group_by_frame<T: Copy + Owned>(
 // Returns the frames for which there are only empty files, such as a failing card leaves.
 pub fn empty_frames(sightings: [Sighting]) -> List<Frame> {
   suspects = Set.of(sightings.filter(file => file.length == 0).map(file => file.counter))
-  group_by_frame(sightings.filter(file => suspects.has(file.counter)), file => file)
-    .filter(files => files.all(file => file.length == 0))
-    .map(files => Frame {
-      counter: files[0].counter,
-      captured_at: files[0].captured_at,
-      cards: Set.of(files.map(file => copy file.card)).keys(),
-    })
+  var groups = group_by_frame(sightings.filter(file => suspects.has(file.counter)), file => file)
+  groups.retain(files => files.all(file => file.length == 0))
+  groups.map(files => Frame {
+    counter: files[0].counter,
+    captured_at: files[0].captured_at,
+    cards: Set.of(files.map(file => copy file.card)).keys(),
+  })
 }
 
 // Within one instant, puts the frames from before a rollover ahead of those that follow it.
