@@ -1,7 +1,12 @@
 # Every Frame From the Wedding
 
-An HTTP service that takes in a wedding's memory cards, follows each camera's frame counter to find
-missing pictures, calls the roll of the cards that went out, and says which cards are safe to erase.
+After a wedding, the photographers come home with a pocketful of memory cards. This HTTP service
+takes in each card's listing and files, and tells the crew which cards are safe to erase. First it
+looks for missing pictures. Every camera numbers its frames, so numbers that are on no card make a
+*gap*, which may be a few deleted shots or a whole card that's still in someone's pocket. The lead
+photographer reviews the gaps, and can also keep a *roll* of the cards that went out.
+
+Read [Limits](#limits) before you erase a card on its word.
 
 ## Running it
 
@@ -12,41 +17,57 @@ It listens on `HOST` and `PORT` (127.0.0.1:8080), and keeps everything in the fo
 It never deletes a file, a wedding or an account. Anyone who can reach it can sign up and fill that
 disk, so keep it on the studio's own network.
 
-This signs up, puts two cards on the roll, lists the first, uploads its one picture, and asks
-whether it's safe, before and after the second turns out to be unused:
+With the server running on new data, run this in another shell. It signs up, and hands in two cards
+with one picture each. The 40 frames between those are on neither card, so both cards wait until the
+lead has reviewed the gap.
 
 ```sh
 url=http://127.0.0.1:8080
 field() { sed "s/.*\"$1\":\"\([^\"]*\)\".*/\1/"; }
 token=$(curl -s $url/join --json '{"name": "ann", "password": "a long password"}' | field token)
 api() { curl -s -H "Authorization: Bearer $token" "$@"; }
-
 wedding=$url/weddings/$(api $url/weddings --json '{"name": "Kim and Lee"}' | field id)
-api $wedding/roll --json '{"cards": [
-  {"label": "A1", "holder": "Bo", "camera": "R5-0421"},
-  {"label": "A2", "holder": "Bo", "camera": "R5-0421"}
-]}'
 
-printf 'the kiss' > IMG_9999.JPG
-card=$wedding/cards/$(api $wedding/cards --json '{"label": "A1", "files": [{
-  "name": "DCIM/100CANON/IMG_9999.JPG",
-  "length": 8,
-  "sha256": "'$(sha256sum IMG_9999.JPG | cut -c1-64)'",
-  "shot": {"camera": "R5-0421", "captured_at": "2027-06-12T15:04:05Z", "counter": 9999}
-}]}' | field id)
+# Lists a card with one picture, uploads that, and prints the card's address.
+hand_in() {
+  label=$1 counter=$2 time=$3 file=IMG_$2.JPG
+  printf "picture $counter" > $file
+  card=$wedding/cards/$(api $wedding/cards --json '{"label": "'$label'", "files": [{
+    "name": "DCIM/100CANON/'$file'",
+    "length": '"$(wc -c < $file)"',
+    "sha256": "'$(sha256sum $file | cut -c1-64)'",
+    "shot": {"camera": "R5-0421", "captured_at": "2027-06-12T'$time'Z", "counter": '$counter'}
+  }]}' | field id)
+  api -T $file $card/files/0
+  echo $card
+}
 
-api -T IMG_9999.JPG $card/files/0
-api $wedding/gaps  # {"gaps":[],"next":null}
-api $wedding/roll  # {"cards":[{…,"status":"in",…},{…,"status":"out",…}],…,"complete":false}
-api $card          # {…,"files_to_upload":0,…,"waiting_for_cards":1,…,"safe_to_erase":false}
+a1=$(hand_in A1 1020 15:04:05)
+a3=$(hand_in A3 1061 15:30:00)
+api $wedding/gaps  # {"gaps":[{…"kind":"missing_card","missing_frames":40,…}],"next":null}
+api $a1            # {…"files_to_upload":0,"waiting_for_lead":true,…"safe_to_erase":false}
 
-a2=$(api $wedding/roll | field id)  # the last entry
-api -X PUT $wedding/roll/$a2 --json '{"verdict": "unused"}'
-api $card          # {…,"waiting_for_cards":0,…,"safe_to_erase":true}
+# Listing the missing card would close the gap. Here the lead gives it up instead.
+gap=$wedding/gaps/$(api $wedding/gaps | field id)
+api -X PUT $gap/review --json '{"verdict": "lost", "note": "A2 fell in the lake"}'
+api $a1            # {…"waiting_for_lead":false,…"safe_to_erase":true}
+```
+
+No gap would reveal a camera's last card. To catch that too, enter the cards that went out on the
+roll:
+
+```sh
+api $wedding/roll --json '{"cards": [{"label": "A4", "holder": "Bo", "camera": "R5-0421"}]}'
+api $a3            # {…"waiting_for_cards":1,…"safe_to_erase":false}
+
+a4=$wedding/roll/$(api $wedding/roll | field id)
+api -X PUT $a4 --json '{"verdict": "unused"}'
+api $a3            # {…"waiting_for_cards":0,…"safe_to_erase":true}
 ```
 
 A file that isn't a picture has no `shot`. Give all of a camera's times in one zone, and a RAW file
-the same `shot` as its JPEG.
+the same `shot` as its JPEG. A *mirror* is a card from a camera's second slot, which has the same
+frames as the first. List it like any other.
 
 ## Routes
 `POST /join` and `POST /login` take a `name` and a `password` and return a token, which
@@ -75,12 +96,27 @@ The rest are under `/weddings/ID`. The lead can do all that a photographer can.
 
 A long list comes in pages of `?limit=` (100, up to 1,000). Pass its `next` back as `?from=`.
 
-A corrected card goes by its new label in its report, in frames and gaps, and on the roll, and its
-old label is free. It keeps its id, its place, its files and its uploads, and gaps keep their ids
-and reviews. A label that another current card has gets 409 `label_taken`, so to swap two, go by way
-of a spare one. A withdrawn card gets 409 `card_is_withdrawn`.
+No two current cards have the same label, ignoring case and outer spaces. A card is *current* until
+its listing is withdrawn. A corrected card goes by its new label in its report, in frames and gaps,
+and on the roll, and its old label is free. It keeps its id, its place, its files and its uploads,
+and gaps keep their ids and reviews. A label that another current card has gets 409 `label_taken`,
+so to swap two, go by way of a spare one. A withdrawn card gets 409 `card_is_withdrawn`.
 
-## Gaps
+## When a card is safe to erase
+A card is safe to erase once all of its files are stored, unless it's withdrawn, held by the roll,
+or waiting for the lead. It waits for the lead while it has the frame just before or after an
+unreviewed gap that suggests a missing card, or while a search holds it.
+
+The service doesn't read files back unasked, so **to check a card before erasing it, fetch each of
+its files** to the end, and then ask about the card again. If a stored copy can't be read back
+whole, its fetch gets 503 or breaks off. That file then counts as not stored on every card of the
+wedding that lists it, until it's uploaded again through any of them. The copy is kept, and later
+fetches still try it.
+
+## Gaps and searches
+A counter *rolls over* when it reaches its last number and goes on from 0 or 1. That's never a gap.
+It's *reset* when it starts again before then. There are three kinds of gap, and the first two
+suggest a missing card.
 
 | Kind | When |
 |-|-|
@@ -88,62 +124,20 @@ of a spare one. A withdrawn card gets 409 `card_is_withdrawn`.
 | `reset_after_pause` | Otherwise, the counter was reset in a pause of 15 minutes or more. That's how a missing card looks on a camera that starts each card at 1 |
 | `deletions` | Any other missing frames |
 
-A card is safe to erase once all of its files are stored, unless it's withdrawn, held by the roll,
-or waiting for the lead. It waits for the lead while it has the frame just before or after an
-unreviewed gap of the first two kinds, or any gap marked `searching`. A later card can reveal a gap,
-so list every card before erasing any. If the frame beside a gap is only on a mirror, the main card
-doesn't wait. A card swap that the counters can't check holds nothing back.
+The lead begins a *search* by marking a gap of any kind as `searching`. It holds the cards on either
+side of the gap, since the missing frames may still be recovered from them. It lasts until the lead
+settles it, or all of its frames are found, with no gap left between its ends. Only the lead can end
+a search of a `reset_after_pause`, since counters can't say when all of that has been found. If a
+search's gap changes, the old one is listed last, as `outdated`.
 
-The service doesn't read files back unasked, so **to check a card before erasing it, fetch each of
-its files** to the end, and then ask about the card again. If a stored copy can't be read back
-whole, its fetch gets 503 or breaks off. That file then counts as not stored on every card of the
-wedding that lists it, until it's uploaded again through any of them. The copy is kept, and later
-fetches still try it. If the server was restarted while its disk took no writes, fetch the files
-again.
-
-A search lasts until the lead settles it, or all of its frames are found, with no gap left between
-its ends. Only the lead can end a search of a `reset_after_pause`, since counters can't say when all
-of that has been found. If a search's gap changes, the old one is listed last, as `outdated`.
-
-An open search holds its cards even if their labels are corrected, or they're withdrawn and listed
-again under the same label, ignoring case and outer spaces. A card that's listed again under a
-wholly new label counts as a new card, which the search only holds for the frames on its new
-listing. So list it under its old label, and then correct that.
-
-Counters can't reveal a camera's missing first or last card, so keep a roll, or check the first and
-last frames in `GET /cameras`. Nor can they reveal a missing card whose frames are all on a mirror,
-even if that has only JPEGs. A missing card that isn't on the roll may also go unnoticed, or pass
-for a few deletions, if:
-- The camera starts each card at 1, and the card was shot in under 15 minutes.
-- It ran through a rollover in under 15 minutes, faster than a frame a second, and the next card
-  starts at 10 or less.
-- It held a whole turn of the counter, and fewer than ten frames more.
-- It followed a reset that left a card in, and that card then came within ten frames of its own
-  earlier counters without repeating one. That looks just like a clock that was set back.
-
-Capture times are believed, and the lead can't declare that a clock was changed.
-A clock that was set back is followed if one card has the frames on both sides of the change, with
-fewer than ten missing between them. It mustn't go back past a reset, or over half of the counter's
-range. Otherwise the same listings can fit two different days, and the gaps may be wrong. So may
-they if one card has frames on both sides of half a range of missing ones, or if the clock stood
-still for half a range of frames.
-
-In a camera that starts each card at 1, a card that's taken out and later put back can make a false
-gap, from the other card's last frame to where this one goes on. The same listings fit a skipped
-folder, so the gap is reported. Once you know that the card was put back, settle it as
-`false_alarm`.
-
-A failing card leaves empty files. Those are matched to a mirror's only by their counter and a time
-within two seconds, so a mirror with other times may then show a false gap. To a search, a frame
-that has only empty files hasn't been found, and each card that lists one of those waits. Where
-nobody is searching, they count as pictures, so **a card of empty files can close a gap and be
-called safe,** though its pictures might be recovered.
+A failing card leaves empty files. To a search, a frame that has only empty files hasn't been found,
+and each card that lists one of those waits. An open search holds its cards even if their labels are
+corrected, or they're withdrawn and listed again under the same label.
 
 ## The roll
 The roll catches any card that the lead entered and nobody has listed, whatever the counters show.
 That includes a camera's first or last card, a whole camera's cards, and a RAW card whose JPEG
-mirror is in. It can't catch a card that was never entered, or a listing that leaves out some of its
-card's files.
+mirror is in.
 
 | Status | When |
 |-|-|
@@ -165,14 +159,89 @@ A card may be listed before it's entered, or without an entry. To correct an ent
 again. It keeps its id and place, gets the new spelling, holder and camera, and loses its verdict
 and note. The holder is any name, and needs no account.
 
-## What's proved, and what isn't
-Proved, taking the library's store and sign-in on trust:
+## Limits
+The service knows only what the listings and the roll tell it. It believes their capture times, and
+the lead can't declare that a clock was changed.
+
+### A card may be called safe too soon
+It depends on how the cards are handed in:
+- A later card can reveal a gap, so list every card before erasing any.
+- Listing a card is enough to close a gap, so the cards on either side can be safe before its files
+  are uploaded.
+- One card that's read under two labels passes for a card and its mirror. Both labels are then safe
+  and in on the roll, though the real second card was never read.
+- The roll can't catch a card that was never entered, or a listing that leaves out some of its
+  card's files.
+- Old pictures that were left on a card from another job fill a gap if their counters fit it.
+- Where nobody is searching, empty files count as pictures. So **a card of empty files can close a
+  gap and be called safe,** though its pictures might be recovered.
+
+Counters can't reveal every missing card, and a card swap that they can't check holds nothing back.
+So keep a roll, or at least check the first and last frames in `GET /cameras`. A missing card that
+isn't on the roll may go unnoticed, or pass for a few deletions, in these cases:
+- It's the camera's first or last card.
+- Its frames are all on a mirror, even one that has only JPEGs.
+- A second card has a few of its frames, which break its gap up into deletions.
+- The camera's highest counter is exactly 999, so it's taken to roll over there, and the next card
+  starts at 1. Setting its `last_counter` shows the gap.
+- The camera starts each card at 1, and the card was shot in under 15 minutes.
+- It ran through a rollover in under 15 minutes, faster than a frame a second, and the next card
+  starts at 10 or less.
+- It held a whole turn of the counter, and fewer than ten frames more.
+- It followed a reset that left a card in, and that card then came within ten frames of its own
+  earlier counters without repeating one. That looks just like a clock that was set back.
+- The frames were put in the wrong order, as they can be in the cases under the next heading.
+
+A gap or a search may not hold a card that you'd expect it to:
+- If the frame beside a gap is only on a mirror, the main card doesn't wait.
+- If a card that the lead settled as `lost` turns up, and its listing is then withdrawn, the gap
+  comes back already `lost`, and holds nothing.
+- A card that's listed again under a wholly new label counts as a new card, which a search only
+  holds for the frames on its new listing. So list it under its old label, and then correct that.
+- If the server's own clock is set back during a search, the search may let go of a card that was
+  listed after it began, once that's withdrawn and listed again.
+- A search that was saved before gaps had the field `outdated` ends at any change to its gap.
+
+The disk can damage a stored file:
+- If nobody fetches that file, its card is still called safe, so back up `DATA`.
+- A failed fetch is forgotten if the server is restarted while its disk takes no writes, so then
+  fetch the files again.
+
+### A false gap may hold cards
+Once you know that a gap is false, settle it as `false_alarm`.
+- A reset that comes within two seconds of the frame before it can put frames out of order.
+- A clock that was set back is only followed if one card has the frames on both sides of the change,
+  with fewer than ten missing between them. Otherwise the same listings can fit two different days.
+- Nor is it followed if a reset comes close to the change. That's if the clock goes back past a
+  reset, or one comes before the clock has caught up. After a reset that left the card in, it's also
+  if the clock is set back before the counter has got back to its old numbers.
+- A clock that's set back on a day of over half the counter's range can make a false gap, even if it
+  goes back past only a few frames.
+- The gaps may be wrong if one card has frames on both sides of half a range of missing ones, or if
+  the clock stood still for half a range of frames.
+- In a camera that starts each card at 1, a card that's taken out and later put back can make a
+  false gap, from the other card's last frame to where this one goes on. The same listings fit a
+  skipped folder, so the gap is reported.
+- Empty files are matched to a mirror's only by their counter and a time within two seconds, so a
+  mirror with other times may show a false gap.
+
+### The list of gaps can change as you go through it
+- Paging can skip gaps if the list changes between two pages, as when a card is listed or an
+  `outdated` search is settled. Their cards stay held, so read the list again from its start.
+- An `outdated` search leaves the list once it's settled, so settling it a second time gets 404,
+  though the first time worked.
+
+## What's proved, and what's only tested
+`stet prove` checks the proofs, and `stet test --scripts` runs the tests.
+
+These are proved for every input, taking the library's store and sign-in on trust:
 - A card is called safe only if every file that it lists is stored, with that length and checksum,
   and isn't marked as damaged. It's then called safe unless it's withdrawn, held by the roll, or
   waiting for the lead. So the roll never makes a card safe.
 - A current card waits for the lead just when its label, ignoring case and outer spaces, is among
   those that were found for a gap that needs the lead. That's a gap marked `searching`, or an
-  unreviewed one that isn't `deletions`. Finding a search's labels is only tested.
+  unreviewed one that isn't `deletions`. They include every label that the gap names. Finding those,
+  and a search's other labels, is only tested.
 - The check that ends a search never passes a `reset_after_pause`, or a gap that names a counter
   which no frame between its ends has.
 - An entry's status is the one in the table, given the stored listings and its verdict. The roll
@@ -200,33 +269,31 @@ Proved, taking the library's store and sign-in on trust:
   reviews and roll. The check of a caller's role lets in exactly the roles that may take the action
   that it's asked about.
 
-Only tested:
-- The way from a wedding's listings to its list of gaps, which the proofs about gaps and waiting
-  cards rely on. That's finding its files and reviews, putting the frames in order, counting none
-  again at a later time, telling a rollover from a reset, and the kind of gap at a fall. A simulated
-  camera that mirrors, writes RAW and JPEG, deletes, resets, loses cards and sets its clock back is
+These are only tested:
+- The proofs about gaps and waiting cards rely on the way from a wedding's listings to its list of
+  gaps. That's finding its files and reviews, putting the frames in order, counting none again at a
+  later time, telling a rollover from a reset, and the kind of gap at a fall. A simulated camera
+  that mirrors, writes RAW and JPEG, deletes, resets, loses cards and sets its clock back is
   followed all the way to the held cards. That's what shows that a rollover or a mirror makes no
-  gap. Other random days check that a reset isn't taken for a late clock, outside the limits in
-  NOTES.md. The tests miss a reset within one second, and one that comes close to a clock's being
-  set back, which make false gaps (bugs 3 and 6 in REVIEWS.md).
-- That a review stays with its gap, that nothing but the lead or that check ends a search, and that
-  empty files don't. Also which cards a search holds, through random runs of listings, withdrawals
-  and corrections.
-- That a correction is accepted when it should be, leaves the stored files as they were, and ends
-  the verdicts on both of its labels, and that a search follows its card to the new label.
-- Entering cards and verdicts, and the roll's reply, with its order, notes, `not_on_roll` and
-  `complete`. Also that a card listed after a verdict counts as later, even if the clock was set
-  back. Random runs of entries, listings, corrections, withdrawals, verdicts and restarts are
+  gap. Other random days check that a reset is only taken for a late clock as NOTES.md allows. The
+  tests don't cover a reset within two seconds, or one close to a clock's being set back.
+- A review stays with its gap. Nothing but the lead or the proved check ends a search, and empty
+  files don't. Which cards a search holds is tested through random runs of listings, withdrawals and
+  corrections.
+- A correction is accepted when it should be, leaves the stored files as they were, and ends the
+  verdicts on both of its labels. A search follows its card to the new label.
+- Cards and verdicts are entered on the roll as described, and its reply has the right order, notes,
+  `not_on_roll` and `complete`. A card listed after a verdict counts as later, even if the clock was
+  set back. Random runs of entries, listings, corrections, withdrawals, verdicts and restarts are
   compared with a plain model.
-- That each route asks about the right action, which is what keeps gaps, frames and pictures from
+- Each route asks about the right action, which is what keeps gaps, frames and pictures from
   assistants. Every route under a wedding is tried in every role.
-- That no reply tells an assistant a frame's counter or how a gap was settled, or tells another crew
-  of a wedding's files, reviews or roll. Assistants do see file names, which often show what's
-  missing, and the roll's cameras, verdicts and notes. How long a reply takes isn't hidden.
-- That uploads survive crashes and disk faults, and that sending a damaged file again mends it.
-- That a fetch which the disk fails marks just that copy as damaged, and that no other fetch does.
-  The mark outlasts a restart once it's saved, and counts on every route before then.
+- No reply tells an assistant a frame's counter or how a gap was settled, or tells another crew of a
+  wedding's files, reviews or roll. Assistants do see file names, which often show what's missing,
+  and the roll's cameras, verdicts and notes. How long a reply takes isn't hidden.
+- Uploads survive crashes and disk faults, and sending a damaged file again mends it.
+- A fetch that the disk fails marks just that copy as damaged, and no other fetch does. The mark
+  outlasts a restart once it's saved, and counts on every route before then.
 
-Checked at run time: an upload's length and checksum, as it arrives, that only a new copy clears a
-mark of damage, and the limits in NOTES.md. If the disk damages a file that nobody fetches, its card
-is still called safe, so back up `DATA`.
+As it runs, the server checks each upload's length and checksum, that only a new copy clears a mark
+of damage, and the sizes in NOTES.md.
